@@ -1,0 +1,59 @@
+// Decimal numbers of any size, with exact arithmetic.
+//
+// With floats, a change from 0.1 to 0.4 degrees would be past a limit of 0.3. The built-in Decimal
+// has too few digits to hold both a weak coupling and a correlator's raw count.
+import big
+
+const places = 30
+const max_exponent = 999
+
+// `units` counts steps of 10^-places.
+pub data Number { units: big.Integer }
+
+// How many units make 1.
+pub const one: big.Integer = power_of_ten(places)
+
+// The number as a count of units, for claims.
+pub spec fn Number.value(self) -> Int { @units.value() }
+
+fn power_of_ten(exponent: Size) -> big.Integer { big.Integer.from_int(10).pow(exponent) }
+
+// Returns `digits` times 10^`exponent`, rounded to a whole number.
+fn shift(digits: big.Integer, exponent: Int) -> big.Integer {
+  if exponent >= 0 { return digits.mul(power_of_ten(exponent)) }
+  digits.div_rounded(power_of_ten(-exponent), :half_even) else panic("a power of ten isn't 0")
+}
+
+// Reads a number such as -12, .5 or 6.1e-17, and rounds it to `places`.
+fn parse(text: Str) -> Number? {
+  lowered = text.lower_ascii()
+  (mantissa, exponent_text) = lowered.cut('e')
+  exponent = try (exponent_text else "0").to_int()
+  if not (-max_exponent <= exponent <= max_exponent) { return none }
+
+  (whole, after_point) = mantissa.cut('.')
+  fraction = after_point else ""
+  if not fraction.bytes.all(byte => byte.is_digit()) { return none }
+
+  digits = try big.Integer.parse_decimal("{whole}{fraction}")
+  Number { units: shift(digits, places + exponent - fraction.size) }
+}
+
+// Writes every digit, with no exponent and no trailing zeros.
+fn format(number: Number) -> Text {
+  digits = number.units.abs().decimal().pad_start(places + 1, '0')
+  point = digits.size - places
+  sign = if number.is_negative() { "-" } else { "" }
+  var text = "{sign}{digits[..point]}.{digits[point..]}"
+  while text.ends_with("0") { _ = text.pop() }
+  text.trim_suffix(".")
+}
+
+pub Number is Shown, FromText {
+  misfit = "must be a number"
+
+  fn text(self) -> Text { format(self) }
+  fn read(text: Str) -> Number? { parse(text) }
+}
+
+pub fn Number.is_negative(self) -> Bool { @units.negative }
