@@ -57,3 +57,43 @@ pub Number is Shown, FromText {
 }
 
 pub fn Number.is_negative(self) -> Bool { @units.negative }
+
+pub fn Number.whole(count: Int) -> Number {
+  claim result.value() == count * one.value()
+
+  Number { units: one.mul_int(count) }
+}
+
+pub fn Number.is_above(self, other: Number) -> Bool {
+  claim result == (@value() > other.value())
+
+  @units.compare(other.units) > 0
+}
+
+pub fn Number.abs(self) -> Number {
+  claim result.value() == max(@value(), -@value())
+
+  Number { units: @units.abs() }
+}
+
+pub fn Number.minus(self, other: Number) -> Number {
+  claim result.value() == @value() - other.value()
+
+  Number { units: @units.sub(other.units) }
+}
+
+// Returns what's left after taking away a whole multiple of `divisor`. It's never negative.
+pub fn Number.floor_mod(self, divisor: Number) -> Number {
+  proved require divisor.value() > 0
+  claim result.value() == @value().floor_mod(divisor.value())
+
+  division = @units.div_rem_floor(divisor.units) else panic("the divisor is above 0")
+  Number { units: division.remainder }
+}
+
+// Returns whether this number is more than `factor` times `other`. Nothing is rounded.
+pub fn Number.is_above_product(self, factor: Number, other: Number) -> Bool {
+  claim result == (@value() * one.value() > factor.value() * other.value())
+
+  @units.mul(one).compare(factor.units.mul(other.units)) > 0
+}
