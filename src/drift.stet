@@ -12,11 +12,7 @@ pub data Limits { phase: PhaseLimit, ratio: RatioLimit }
 
 pub data Drift { phase_change: Number, is_phase_past_limit: Bool, is_ratio_past_limit: Bool }
 
-pub fn Drift.is_flagged(self) -> Bool {
-  claim result == (@is_phase_past_limit or @is_ratio_past_limit)
-
-  @is_phase_past_limit or @is_ratio_past_limit
-}
+pub fn Drift.is_flagged(self) -> Bool { @is_phase_past_limit or @is_ratio_past_limit }
 
 spec fn degrees(count: Int) -> Int { count * one.value() }
 
@@ -34,11 +30,13 @@ spec fn is_ratio_above(top: Number, bottom: Number, limit: Number) -> Bool {
 // Whether `drift` is what the spec asks for these two readings.
 pub spec fn is_right(drift: Drift, baseline: Reading, tonight: Reading, limits: Limits) -> Bool {
   change = drift.phase_change.value()
+  has_turned = max(change, -change) > limits.phase.value()
   has_risen = is_ratio_above(tonight.amplitude, baseline.amplitude, limits.ratio)
   has_fallen = is_ratio_above(baseline.amplitude, tonight.amplitude, limits.ratio)
   is_short_way(drift.phase_change, baseline.phase, tonight.phase)
-    and drift.is_phase_past_limit == (max(change, -change) > limits.phase.value())
+    and drift.is_phase_past_limit == has_turned
     and drift.is_ratio_past_limit == (has_risen or has_fallen)
+    and drift.is_flagged() == (has_turned or has_risen or has_fallen)
 }
 
 fn phase_change(baseline: Number, tonight: Number) -> Number {
