@@ -1,0 +1,41 @@
+import ./samples { reading }
+
+const header = "element,amplitude,phase\n"
+
+test "reads each element, in the file's order" {
+  calibration = parse("{header}B,1.5,-170\nA,2e-3,400.25\n")
+  expect calibration.keys() == ["B", "A"]
+  expect calibration.get("B") == reading("1.5", "-170")
+  expect calibration.get("A") == reading("0.002", "400.25")
+}
+
+test "reads what a spreadsheet saves" {
+  text = "\u{feff}Phase, Note, Element, Amplitude\r\n 10 ,\"new, spare\", A1 , 2\r\n,,,\r\n\r\n"
+  expect parse(text) == Map.of_pairs([("A1", reading("2", "10"))])
+}
+
+test "a file may have no elements" { expect parse(header).is_empty() }
+
+test "a file needs its header" {
+  expect parse(each("", "A,1,0\n", "element,amplitude\n")) fails InvalidLine {
+    line: 1,
+    problem: :missing_column,
+  }
+}
+
+test "a column can't be named twice" {
+  expect parse("element,amplitude,phase,Phase\n") fails csv.ParseError { .. }
+}
+
+test "a bad row is refused with its line" {
+  start = "{header}A,1,0\n\n"
+  expect parse("{start} ,1,0") fails InvalidLine { line: 4, problem: :blank_element }
+  expect parse("{start}A ,1,0") fails InvalidLine { line: 4, problem: :repeated_element }
+  expect parse("{start}B,{each("-3", "", "NaN")},0") fails InvalidLine {
+    line: 4,
+    problem: :bad_amplitude,
+  }
+
+  expect parse("{start}B,1,{each("", "inf")}") fails InvalidLine { line: 4, problem: :bad_phase }
+  expect parse("{start}B,1") fails csv.ParseError { line: 4, kind: :wrong_cell_count }
+}
