@@ -97,3 +97,11 @@ pub fn Number.is_above_product(self, factor: Number, other: Number) -> Bool {
 
   @units.mul(one).compare(factor.units.mul(other.units)) > 0
 }
+
+// Returns the quotient, rounded to `kept_places` decimal places, or none if `divisor` is 0.
+pub fn Number.divided_by(self, divisor: Number, kept_places: Size) -> Number? {
+  require kept_places <= places
+
+  digits = try shift(@units, kept_places).div_rounded(divisor.units, :half_even)
+  Number { units: shift(digits, places - kept_places) }
+}

@@ -9,3 +9,57 @@ pub fn reading(amplitude: Str, phase: Str) -> Reading {
 }
 
 pub fn usual_limits() -> Limits { Limits { phase: number("5"), ratio: number("1.25") } }
+
+// Between them, these two files have every kind of row.
+pub const baseline_file = """
+  element,amplitude,phase
+  A1,1.00,359
+  A2,1.00,175
+  A3,0.90,20
+  A4,1.10,-45
+  A5,0,10
+
+  """
+
+pub const tonight_file = """
+  element,amplitude,phase
+  B1,1.05,90
+  A1,1.02,1.5
+  A2,0.98,-172
+  A3,0.30,21
+  A5,1,0
+
+  """
+
+// The csv library quotes any row that has a minus sign, so that no cell can run as a formula.
+pub const expected_csv = """
+  element,status,reason,baseline_amplitude,tonight_amplitude,amplitude_ratio,baseline_phase,tonight_phase,phase_change
+  A1,ok,,1,1.02,1.02,359,1.5,2.5
+  "A2","flagged","phase","1","0.98","0.98","175","-172","13"
+  A3,flagged,amplitude,0.9,0.3,0.333333,20,21,1
+  "A4","missing","not in tonight's file","1.1","","","-45","",""
+  "A5","flagged","phase and amplitude","0","1","","10","0","-10"
+  B1,missing,not in the baseline,,1.05,,,90,
+
+  """.replace("\n", "\r\n")
+
+pub const expected_summary = """
+  Calibration drift 2027-01-07: 3 flagged, 2 missing, 1 ok
+
+  Compared at:      2027-01-07 03:00 UTC
+  Baseline:         baseline.csv
+  Tonight:          tonight.csv
+  Phase limit:      5 degrees either way
+  Amplitude limit:  a factor of 1.25 up or down
+
+  Flagged:
+  Element  Phase change  Amplitude ratio  Past its limit
+  A2                 13             0.98  phase
+  A3                  1         0.333333  amplitude
+  A5                -10                   phase and amplitude
+
+  Missing:
+  A4  not in tonight's file
+  B1  not in the baseline
+
+  """
