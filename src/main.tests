@@ -1,9 +1,11 @@
 // These tests run the real main on a simulated machine.
+import tasks
 import time
-import server/scenarios { CommandResult, run_command, write_file }
+import server/scenarios { CommandResult, read_file, run_command, write_file }
 import ./samples { baseline_file, expected_csv, expected_summary, tonight_file }
 
-const limit_options = "--phase-limit 5 --ratio-limit 1.25"
+const usual_options = "--phase-limit 5 --ratio-limit 1.25 --archive reports"
+const first_run = "2027-01-07T030000Z"
 
 fn with_tool(scene: fn()) {
   files: [(Str, [u8])] = [("baseline.csv", baseline_file), ("tonight.csv", tonight_file)]
@@ -15,16 +17,54 @@ fn with_tool(scene: fn()) {
 }
 
 fn run_tool(options: Str = "") -> CommandResult {
-  run_command("baseline.csv tonight.csv {limit_options} {options}")
+  run_command("baseline.csv tonight.csv {usual_options} {options}")
 }
 
 fn failure(exit_code: Int, message: Str) -> CommandResult {
   CommandResult { exit_code, stderr: "drift-mailer: {message}\n" }
 }
 
-test "compares the two files" with scenarios {
+fn expect_archived(name: Str) {
+  expect read_file("reports/{name}/comparison.csv") == expected_csv
+  expect read_file("reports/{name}/summary.txt") == expected_summary
+}
+
+test "archives the report" with scenarios {
   with_tool(() => {
-    expect run_tool() == CommandResult { stdout: "{expected_summary}\n{expected_csv.trim_end()}\n" }
+    expect run_tool() == CommandResult { stdout: "{expected_summary}\nArchived as {first_run}.\n" }
+    scenarios.power_loss()
+    expect_archived(first_run)
+  })
+}
+
+test "an earlier report is left alone" with scenarios {
+  with_tool(() => {
+    write_file("reports/{first_run}/summary.txt", "earlier")
+    expect run_tool().exit_code == 0
+    expect read_file("reports/{first_run}/summary.txt") == "earlier"
+    expect_archived("{first_run}-2")
+  })
+}
+
+fn archived_name(outcome: CommandResult) -> Text {
+  expect outcome.exit_code == 0
+  (_, some(rest)) = outcome.stdout.cut_text("Archived as ") else panic("it names the report")
+  rest.cut('.').0
+}
+
+test "runs at the same time each keep their own report" with scenarios {
+  with_tool(() => {
+    outcomes = simulate(only: [], () => tasks.map_index(3, _ => run_tool()))
+    names = Set.of(outcomes.map(outcome => archived_name(outcome)))
+    expect names.size == 3
+    for name in names { expect_archived(name) }
+  })
+}
+
+test "a full disk is reported" with scenarios {
+  with_tool(() => {
+    scenarios.set_disk_fault(:full)
+    expect run_tool() == failure(3, "reports/{first_run}/comparison.csv: the disk is full")
   })
 }
 

@@ -20,8 +20,8 @@ expect_text() {
 
 printf 'element,amplitude,phase\nA1,1,175\n' > baseline.csv
 printf 'element,amplitude,phase\nA1,1,-172\n' > tonight.csv
-expect_exit 0 "$PROGRAM" baseline.csv tonight.csv --phase-limit 5 --ratio-limit 1.25
-expect_text out '"A1","flagged","phase","1","1","1","175","-172","13"'
+expect_exit 0 "$PROGRAM" baseline.csv tonight.csv --phase-limit 5 --ratio-limit 1.25 --archive reports
+expect_text reports/*/comparison.csv '"A1","flagged","phase","1","1","1","175","-172","13"'
 
 expect_exit 0 "$PROGRAM" --help
 expect_text out usage
