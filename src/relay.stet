@@ -1,0 +1,136 @@
+// Hands a mail to an SMTP relay.
+import error
+import net
+import settings
+import smtp
+import tasks
+import tls { Tls }
+import uuid
+
+// RFC 5321 (4.5.3.2) gives a relay this long for its slowest reply, to the end of the mail.
+const reply_timeout = 10m
+
+// How a mail fared. Each Text says why it wasn't accepted.
+pub type Outcome = accepted | partly_accepted(Text) | not_sent(Text) | unconfirmed(Text)
+
+pub port Relay {
+  send(mail: smtp.Mail) within forever -> ended(Outcome)
+}
+
+pub type Security = starttls | tls | plain
+
+pub data SmtpRelay { address: settings.Peer, security: Security }
+
+pub SmtpRelay is Relay {
+  fn send(self, mail: smtp.Mail) -> Relay.send {
+    var session = open(self, mail) catch e { return :ended(:not_sent(e.operator_message())) }
+    :ended(session.run(self) catch e { session.outcome_of(e.operator_message()) })
+  }
+}
+
+type Session {
+  connection: net.Conn,
+  client: smtp.Client,
+  recipients: List<smtp.Address>,
+  message: Text,
+  outgoing: List<u8> = [],
+  // From here on, the relay may deliver the mail even if its reply is lost.
+  has_ended_message: Bool = false,
+}
+
+fn start_tls(connection: net.Conn, host: net.Host) {
+  handshake = Tls.connect(connection, host, [], none, none)
+  if handshake is not :secured { fail error.other(tls.describe_connect(handshake)) }
+}
+
+fn open(relay: SmtpRelay, mail: smtp.Mail) -> Session {
+  var message = ""
+  mail.write(Clock.now(), "{uuid.v4(Random.bytes(16))}", edit message) catch e {
+    fail error.other("{e}")
+  }
+
+  recipients = mail.to.map(mailbox => mailbox.address)
+  options = smtp.Options {
+    start_tls: if relay.security is :starttls { :required } else { :never },
+    implicit_tls: relay.security is :tls,
+    size: message.size,
+  }
+
+  client = smtp.Client.new("[127.0.0.1]", mail.sender.address, recipients, options)
+    else fail error.other("the mail has no recipients")
+
+  connection = net.connect(relay.address.host, relay.address.port)
+  if relay.security is :tls { start_tls(connection, relay.address.host) }
+  Session { connection, client, recipients, message }
+}
+
+fn Session.run(edit self, relay: SmtpRelay) -> Outcome {
+  var step = smtp.Step.need_input
+  loop {
+    step = match step {
+      :need_input => tasks.limit_waits(reply_timeout, () => @exchange())
+      :start_tls => {
+        start_tls(@connection, relay.address.host)
+        @client.confirm_tls(edit @outgoing)
+      }
+      :sign_in => panic("the client wasn't asked to sign in")
+      :send_body => {
+        if not @client.write_data(@message, edit @outgoing) { panic("the body is due") }
+        @has_ended_message = true
+        @client.end_data(edit @outgoing)
+      }
+      :sent => {
+        @quit()
+        return :accepted
+      }
+      :partly_sent => {
+        @quit()
+        return :partly_accepted(@describe_refusals())
+      }
+      :failed(failure) => return @outcome_of_failure(failure)
+    }
+  }
+}
+
+fn Session.flush(edit self) {
+  if not @outgoing.is_empty() { @connection.add(replace(edit @outgoing, [])) }
+}
+
+// Sends the commands that are waiting, and reads until the relay has answered them.
+fn Session.exchange(edit self) -> smtp.Step {
+  @flush()
+  loop {
+    reply = @connection.next() else fail error.other("the relay closed the connection")
+    step = @client.read(reply, edit @outgoing)
+    if step is not :need_input or not @outgoing.is_empty() { return step }
+  }
+}
+
+// The relay has the mail by now, so it doesn't matter if the client's QUIT is lost.
+fn Session.quit(edit self) {
+  @flush() catch _ {}
+}
+
+fn Session.describe_refusals(self) -> Text {
+  @client.refusals
+    .map(refusal => "{@recipients[refusal.index].as_str()} ({refusal.raw_code} {refusal.text})")
+    .join(", ")
+}
+
+// The outcome when the conversation broke off.
+fn Session.outcome_of(self, reason: Str) -> Outcome {
+  if @has_ended_message { :unconfirmed(reason) } else { :not_sent(reason) }
+}
+
+fn Session.outcome_of_failure(self, failure: smtp.Failure) -> Outcome {
+  reason = match failure {
+    :refused => "the relay answered {@client.code} {@client.last_reply_text}"
+    :malformed => "the relay's reply isn't valid SMTP"
+    :no_tls => "the relay doesn't offer STARTTLS"
+    :no_auth_method | :no_eight_bit | :no_utf8 | :wrong_state =>
+      "the SMTP client stopped: {failure}"
+  }
+
+  if @client.to_error(failure, @has_ended_message).had_no_effect() { return :not_sent(reason) }
+  :unconfirmed(reason)
+}
