@@ -1,20 +1,40 @@
 // The command: reads the options and both calibrations, and reports on their differences.
 import cli
 import io
+import settings
+import smtp
 import system
 import ./archive { Archive, ArchiveFolder }
 import ./calibration { Calibration }
 import ./comparison
+import ./delivery { Addresses, Receipt }
 import ./drift { Limits, PhaseLimit, RatioLimit }
+import ./relay { Relay, Security, SmtpRelay }
 import ./report { Report }
 
-// Compares tonight's calibration with the baseline.
+// An email address on the command line.
+data Email { address: smtp.Address }
+
+Email is Shown, FromText {
+  misfit = "must be an email address"
+
+  fn text(self) -> Text { @address.as_str() }
+  fn read(text: Str) -> Email? { Email { address: try smtp.Address.parse(text) } }
+}
+
+type Recipients = List<Email> where it.size > 0, "is required"
+
+// Compares tonight's calibration with the baseline, archives a report and mails it.
 data Options {
   baseline: cli.File,  // the stored baseline, as CSV with the columns element, amplitude and phase
   tonight: cli.File,  // tonight's calibration, in the same form
   phase_limit: PhaseLimit,  // flag a phase that has changed by more than this
   ratio_limit: RatioLimit,  // flag an amplitude that has risen or fallen by more than this factor
   archive: cli.File,  // keep each run's CSV and summary under this folder
+  from: Email,  // the mail's sender
+  to: Recipients,  // an engineer to mail; repeat it for each
+  relay: settings.Peer,  // the SMTP relay
+  security: Security = :starttls,  // how the connection to the relay is encrypted
 }
 
 Options is cli.Cli {
@@ -22,12 +42,18 @@ Options is cli.Cli {
   tonight as "TONIGHT",
   phase_limit as "--phase-limit DEGREES",
   ratio_limit as "--ratio-limit FACTOR",
-  archive as "--archive FOLDER"
+  archive as "--archive FOLDER",
+  from as "--from ADDRESS",
+  to as "--to ADDRESS",
+  relay as "--relay HOST:PORT",
+  security as "--security"
 }
 
-table Trouble  | exit_code: u8 {
-  bad_input    | 2
-  not_archived | 3
+table Trouble   | exit_code: u8 {
+  bad_input     | 2
+  not_archived  | 3
+  not_mailed    | 4
+  partly_mailed | 5
 }
 
 data Failure { trouble: Trouble, message: Text }
@@ -50,22 +76,37 @@ fn make_report(options: Options) -> Report {
   })
 }
 
-fn store(written: Report) -> Text {
-  match Archive.store(written) {
-    :stored(name) => name
-    :failed(message) => fail Failure { trouble: :not_archived, message }
-    :timed_out | :canceled | :malformed => fail Failure {
-      trouble: :not_archived,
-      message: "it was interrupted",
-    }
+fn fail_unless_accepted(receipt: Receipt) {
+  claim succeeds == (receipt.outcome is :accepted)
+
+  (trouble, problem): (Trouble, Text) = match receipt.outcome {
+    :accepted => return
+    :not_sent(reason) => (:not_mailed, "wasn't mailed: {reason}")
+    :partly_accepted(refused) => (:partly_mailed, "was mailed to everyone but {refused}")
+    :unconfirmed(reason) => (:partly_mailed, "may not have been mailed: {reason}")
+  }
+
+  fail Failure {
+    trouble,
+    message: "the report is archived as {receipt.archived_as}, but {problem}",
   }
 }
 
 fn run(options: Options) {
+  addresses = Addresses { from: options.from.address, to: options.to.map(given => given.address) }
+  relay = SmtpRelay { address: options.relay, security: options.security }
   written = make_report(options)
-  with Archive = ArchiveFolder { path: options.archive.path() } {
-    name = store(written)
-    Console.print("{written.summary}\nArchived as {name}.")
+  with Archive = ArchiveFolder { path: options.archive.path() }, Relay = relay {
+    receipt = delivery.deliver(written, addresses) catch e {
+      message = "the report can't be archived, so it wasn't mailed: {e.reason}"
+      fail Failure { trouble: :not_archived, message }
+    }
+
+    fail_unless_accepted(receipt)
+
+    // Printing comes last, so that a closed pipe can't stop the mail.
+    recipients = addresses.to.size.with_noun("recipient", "recipients")
+    Console.print("{written.summary}\nArchived as {receipt.archived_as}. Mailed to {recipients}.")
   }
 }
 

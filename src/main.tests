@@ -1,7 +1,9 @@
 // These tests run the real main on a simulated machine.
 import tasks
 import time
-import server/scenarios { CommandResult, read_file, run_command, write_file }
+import server/scenarios {
+  CommandResult, checkpoint, mail_relay_address, set_peer, read_file, run_command, write_file,
+}
 import ./samples { baseline_file, expected_csv, expected_summary, tonight_file }
 
 const usual_options = "--phase-limit 5 --ratio-limit 1.25 --archive reports"
@@ -10,6 +12,7 @@ const first_run = "2027-01-07T030000Z"
 fn with_tool(scene: fn()) {
   files: [(Str, [u8])] = [("baseline.csv", baseline_file), ("tonight.csv", tonight_file)]
   scenarios.run(main, autostart: false, files: files, () => {
+    _ = mail_relay_address("smtp")
     night = time.parse("2027-01-07T03:00:00Z") else panic("that's a time")
     scenarios.move_clock(night - Clock.now())
     scene()
@@ -17,7 +20,9 @@ fn with_tool(scene: fn()) {
 }
 
 fn run_tool(options: Str = "") -> CommandResult {
-  run_command("baseline.csv tonight.csv {usual_options} {options}")
+  mail_options =
+    "--from array@example.org --to ann@example.org --relay {mail_relay_address("smtp")}"
+  run_command("baseline.csv tonight.csv {usual_options} {mail_options} {options}")
 }
 
 fn failure(exit_code: Int, message: Str) -> CommandResult {
@@ -29,9 +34,19 @@ fn expect_archived(name: Str) {
   expect read_file("reports/{name}/summary.txt") == expected_summary
 }
 
-test "archives the report" with scenarios {
+test "archives the report, and mails it to each engineer" with scenarios {
   with_tool(() => {
-    expect run_tool() == CommandResult { stdout: "{expected_summary}\nArchived as {first_run}.\n" }
+    since = checkpoint()
+    expect run_tool("--to bob@example.org") == CommandResult {
+      stdout: "{expected_summary}\nArchived as {first_run}. Mailed to 2 recipients.\n",
+    }
+
+    for engineer in ["ann", "bob"] {
+      [mail] = since.outgoing_calls("MAIL {engineer}@example.org") else panic("each gets one")
+      expect mail.header("subject") == "Calibration drift 2027-01-07: 3 flagged, 2 missing, 1 ok"
+      expect mail.body.replace("\r\n", "\n").contains(expected_summary)
+    }
+
     scenarios.power_loss()
     expect_archived(first_run)
   })
@@ -61,10 +76,30 @@ test "runs at the same time each keep their own report" with scenarios {
   })
 }
 
-test "a full disk is reported" with scenarios {
+test "nothing is mailed if the disk is full" with scenarios {
   with_tool(() => {
+    since = checkpoint()
     scenarios.set_disk_fault(:full)
-    expect run_tool() == failure(3, "reports/{first_run}/comparison.csv: the disk is full")
+    cause = "reports/{first_run}/comparison.csv: the disk is full"
+    expect run_tool() == failure(3, "the report can't be archived, so it wasn't mailed: {cause}")
+    expect since.outgoing_calls("MAIL").is_empty()
+  })
+}
+
+test "a report that the relay refuses is still archived" with scenarios {
+  with_tool(() => {
+    set_peer("smtp", :status(451))
+    problem = "wasn't mailed: the relay answered 451 as the scene has it"
+    expect run_tool() == failure(4, "the report is archived as {first_run}, but {problem}")
+    expect_archived(first_run)
+  })
+}
+
+test "a mail that the relay doesn't confirm isn't called a success" with scenarios {
+  with_tool(() => {
+    set_peer("smtp", :drop)
+    problem = "may not have been mailed: the relay closed the connection"
+    expect run_tool() == failure(5, "the report is archived as {first_run}, but {problem}")
   })
 }
 
@@ -87,10 +122,11 @@ fn expect_refusal(options: Str, message: Str) {
   expect outcome.exit_code == 2 and outcome.stderr.contains(message)
 }
 
-test "refuses limits that make no sense" with scenarios {
+test "refuses options that make no sense" with scenarios {
   with_tool(() => {
     expect_refusal("--phase-limit -1", "can't be negative")
     expect_refusal("--phase-limit wide", "must be a number")
     expect_refusal("--ratio-limit 0.9", "must be at least 1")
+    expect_refusal("--to bob", "must be an email address")
   })
 }

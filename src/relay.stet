@@ -40,7 +40,11 @@ type Session {
 
 fn start_tls(connection: net.Conn, host: net.Host) {
   handshake = Tls.connect(connection, host, [], none, none)
-  if handshake is not :secured { fail error.other(tls.describe_connect(handshake)) }
+  match handshake {
+    :secured => {}
+    :refused(_) | :timed_out | :canceled | :malformed =>
+      fail error.other(tls.describe_connect(handshake))
+  }
 }
 
 fn open(relay: SmtpRelay, mail: smtp.Mail) -> Session {

@@ -1,6 +1,5 @@
 import server/scenarios { checkpoint, mail_relay_address, run_command, set_peer }
-
-fn address(text: Str) -> smtp.Address { smtp.Address.parse(text) else panic("that's an address") }
+import ./samples { address }
 
 // A program that sends one mail, and prints how it fared.
 fn send_one() -> u8 {

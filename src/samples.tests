@@ -1,8 +1,13 @@
 // Values that several modules' tests use.
+import smtp
 import ./drift { Limits, Reading }
 import ./number { Number }
 
 pub fn number(text: Str) -> Number { Number.read(text) else panic("a test's number is valid") }
+
+pub fn address(text: Str) -> smtp.Address {
+  smtp.Address.parse(text) else panic("that's an address")
+}
 
 pub fn reading(amplitude: Str, phase: Str) -> Reading {
   Reading { amplitude: number(amplitude), phase: number(phase) }

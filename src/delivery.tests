@@ -1,0 +1,43 @@
+import ./samples { address }
+
+type FakeArchive {}
+
+FakeArchive is Archive {
+  fn store(self, _report: Report) -> Archive.store { :stored("tonight") }
+}
+
+type FakeRelay {}
+
+FakeRelay is Relay {
+  fn send(self, _mail: smtp.Mail) -> Relay.send { :ended(:accepted) }
+}
+
+with Archive = FakeArchive {}, Relay = FakeRelay {}
+
+fn deliver_sample() -> Receipt {
+  deliver(
+    Report { at: Moment.epoch(), subject: "Drift", summary: "All is well.\n", csv: "a,b\r\n" },
+    Addresses { from: address("array@example.org"), to: [address("ann@example.org")] },
+  )
+}
+
+test "the report is archived before it's mailed" {
+  expect deliver_sample() == Receipt { archived_as: "tonight", outcome: :accepted }
+  expect before Relay.send(_) { Archive.store returned :stored(_) }
+
+  [call] = Relay.send.calls else panic("there's one mail")
+  [attachment] = call.args.mail.attachments else panic("it has one attachment")
+  expect attachment.name == "drift-1970-01-01.csv" and attachment.media_type == "text/csv"
+  expect attachment.bytes == "a,b\r\n".bytes
+}
+
+test "a report that can't be archived isn't mailed" {
+  Archive.store.answer_next(each(:failed("the disk is full"), :timed_out, :canceled, :malformed))
+  expect deliver_sample() fails NotArchived { .. }
+  expect Relay.send never called
+}
+
+test "a send that's interrupted may have gone through" {
+  Relay.send.answer_next(each(:timed_out, :canceled, :malformed))
+  expect deliver_sample().outcome is :unconfirmed(_)
+}
