@@ -5,3 +5,6 @@ limits src/main.stet
   may read $1, $2
   may edit $--archive
   may connect to $--relay
+  only src/login may use settings.Secret.expose
+  only src/relay may use network
+  nobody may use smtp.allow_sign_in_without_tls

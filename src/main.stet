@@ -9,6 +9,7 @@ import ./calibration { Calibration }
 import ./comparison
 import ./delivery { Addresses, Receipt }
 import ./drift { Limits, PhaseLimit, RatioLimit }
+import ./login { Login }
 import ./relay { Relay, Security, SmtpRelay }
 import ./report { Report }
 
@@ -35,7 +36,8 @@ data Options {
   to: Recipients,  // an engineer to mail; repeat it for each
   relay: settings.Peer,  // the SMTP relay
   security: Security = :starttls,  // how the connection to the relay is encrypted
-}
+  user: Text?,  // sign in to the relay with this name, and the password in SMTP_PASSWORD
+} where user is none or security is not :plain, "--user needs an encrypted connection"
 
 Options is cli.Cli {
   baseline as "BASELINE",
@@ -46,7 +48,8 @@ Options is cli.Cli {
   from as "--from ADDRESS",
   to as "--to ADDRESS",
   relay as "--relay HOST:PORT",
-  security as "--security"
+  security as "--security",
+  user as "--user NAME"
 }
 
 table Trouble   | exit_code: u8 {
@@ -92,9 +95,20 @@ fn fail_unless_accepted(receipt: Receipt) {
   }
 }
 
+fn read_login(options: Options) -> Login? {
+  user = try options.user
+  login.from_environment(user)
+    else fail Failure { trouble: :bad_input, message: "--user needs a password in SMTP_PASSWORD" }
+}
+
 fn run(options: Options) {
   addresses = Addresses { from: options.from.address, to: options.to.map(given => given.address) }
-  relay = SmtpRelay { address: options.relay, security: options.security }
+  relay = SmtpRelay {
+    address: options.relay,
+    security: options.security,
+    login: read_login(options),
+  }
+
   written = make_report(options)
   with Archive = ArchiveFolder { path: options.archive.path() }, Relay = relay {
     receipt = delivery.deliver(written, addresses) catch e {

@@ -9,9 +9,9 @@ import ./samples { baseline_file, expected_csv, expected_summary, tonight_file }
 const usual_options = "--phase-limit 5 --ratio-limit 1.25 --archive reports"
 const first_run = "2027-01-07T030000Z"
 
-fn with_tool(scene: fn()) {
+fn with_tool(settings: [Str] = [], scene: fn()) {
   files: [(Str, [u8])] = [("baseline.csv", baseline_file), ("tonight.csv", tonight_file)]
-  scenarios.run(main, autostart: false, files: files, () => {
+  scenarios.run(main, autostart: false, settings: settings, files: files, () => {
     _ = mail_relay_address("smtp")
     night = time.parse("2027-01-07T03:00:00Z") else panic("that's a time")
     scenarios.move_clock(night - Clock.now())
@@ -103,6 +103,16 @@ test "a mail that the relay doesn't confirm isn't called a success" with scenari
   })
 }
 
+test "the password isn't printed, archived or mailed" with scenarios {
+  with_tool(settings: ["SMTP_PASSWORD=swordfish"], () => {
+    since = checkpoint()
+    outcome = run_tool("--user array")
+    expect outcome.exit_code == 0 and not (outcome.stdout + outcome.stderr).contains("swordfish")
+    expect since.places_reached("swordfish").is_empty()
+    expect scenarios.count_files_containing("swordfish") == 0
+  })
+}
+
 test "says what's wrong with a file" with scenarios {
   with_tool(() => {
     write_file("tonight.csv", "element,amplitude,phase\nA1,1,north\n")
@@ -128,5 +138,7 @@ test "refuses options that make no sense" with scenarios {
     expect_refusal("--phase-limit wide", "must be a number")
     expect_refusal("--ratio-limit 0.9", "must be at least 1")
     expect_refusal("--to bob", "must be an email address")
+    expect_refusal("--user array", "--user needs a password in SMTP_PASSWORD")
+    expect_refusal("--user array --security plain", "--user needs an encrypted connection")
   })
 }

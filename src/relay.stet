@@ -6,6 +6,7 @@ import smtp
 import tasks
 import tls { Tls }
 import uuid
+import ./login { Login }
 
 // RFC 5321 (4.5.3.2) gives a relay this long for its slowest reply, to the end of the mail.
 const reply_timeout = 10m
@@ -19,7 +20,7 @@ pub port Relay {
 
 pub type Security = starttls | tls | plain
 
-pub data SmtpRelay { address: settings.Peer, security: Security }
+pub data SmtpRelay { address: settings.Peer, security: Security, login: Login? = none }
 
 pub SmtpRelay is Relay {
   fn send(self, mail: smtp.Mail) -> Relay.send {
@@ -57,6 +58,7 @@ fn open(relay: SmtpRelay, mail: smtp.Mail) -> Session {
   options = smtp.Options {
     start_tls: if relay.security is :starttls { :required } else { :never },
     implicit_tls: relay.security is :tls,
+    sign_in: if relay.login is none { :never } else { :password },
     size: message.size,
   }
 
@@ -77,7 +79,10 @@ fn Session.run(edit self, relay: SmtpRelay) -> Outcome {
         start_tls(@connection, relay.address.host)
         @client.confirm_tls(edit @outgoing)
       }
-      :sign_in => panic("the client wasn't asked to sign in")
+      :sign_in => {
+        credentials = relay.login else panic("the client only signs in if there's a login")
+        credentials.sign_in(edit @client, edit @outgoing)
+      }
       :send_body => {
         if not @client.write_data(@message, edit @outgoing) { panic("the body is due") }
         @has_ended_message = true
@@ -128,11 +133,13 @@ fn Session.outcome_of(self, reason: Str) -> Outcome {
 
 fn Session.outcome_of_failure(self, failure: smtp.Failure) -> Outcome {
   reason = match failure {
+    // The text of this reply could repeat the password.
+    :refused if @client.stage() is :sign_in => "the relay refused the login with {@client.code}"
     :refused => "the relay answered {@client.code} {@client.last_reply_text}"
     :malformed => "the relay's reply isn't valid SMTP"
     :no_tls => "the relay doesn't offer STARTTLS"
-    :no_auth_method | :no_eight_bit | :no_utf8 | :wrong_state =>
-      "the SMTP client stopped: {failure}"
+    :no_auth_method => "the relay doesn't offer AUTH PLAIN or AUTH LOGIN"
+    :no_eight_bit | :no_utf8 | :wrong_state => "the SMTP client stopped: {failure}"
   }
 
   if @client.to_error(failure, @has_ended_message).had_no_effect() { return :not_sent(reason) }
