@@ -1,0 +1,183 @@
+#!/usr/bin/env python3
+"""Runs the built program against an SMTP relay on a real socket, with real TLS, and reads its mail
+with Python's own parsers."""
+import base64
+import csv
+import email
+import email.policy
+import io
+import os
+import pathlib
+import random
+import socket
+import ssl
+import subprocess
+import threading
+from fractions import Fraction
+
+PASSWORD = "swordfish"
+HEADER = "element,amplitude,phase\n"
+
+
+class Relay(threading.Thread):
+    """Serves one connection. `security` is starttls, tls or plain."""
+
+    def __init__(self, security):
+        super().__init__(daemon=True)
+        self.security = security
+        self.listener = socket.create_server(("127.0.0.1", 0))
+        self.port = self.listener.getsockname()[1]
+        self.commands, self.recipients, self.mail = [], [], None
+        self.is_encrypted = False
+        self.start()
+
+    def encrypt(self):
+        context = ssl.SSLContext(ssl.PROTOCOL_TLS_SERVER)
+        context.load_cert_chain("relay.pem", "relay.key")
+        self.connection = context.wrap_socket(self.connection, server_side=True)
+        self.lines = self.connection.makefile("rb")
+        self.is_encrypted = True
+
+    def say(self, reply):
+        self.connection.sendall(reply.encode() + b"\r\n")
+
+    def run(self):
+        self.connection, _ = self.listener.accept()
+        self.lines = self.connection.makefile("rb")
+        if self.security == "tls":
+            self.encrypt()
+        self.say("220 ready")
+        try:
+            while line := self.lines.readline().decode().strip():
+                self.answer(line)
+        except OSError:
+            pass  # The program doesn't wait for the reply to its QUIT.
+
+    def answer(self, line):
+        command = line.split()[0]
+        self.commands.append(command)
+        if command == "EHLO":
+            can_upgrade = self.security == "starttls" and not self.is_encrypted
+            self.say("250-relay\r\n250 " + ("STARTTLS" if can_upgrade else "AUTH PLAIN"))
+        elif command == "STARTTLS":
+            self.say("220 go ahead")
+            self.encrypt()
+        elif command == "AUTH":
+            login = base64.b64decode(line.split()[2]).decode().split("\0")[1:]
+            self.say("235 ok" if login == ["array", PASSWORD] else f"535 {login} is wrong")
+        elif command == "RCPT" and "gone@" in line:
+            self.say("550 no such user")
+        elif command == "RCPT":
+            self.recipients.append(line[len("RCPT TO:<"):-1])
+            self.say("250 ok")
+        elif command == "DATA":
+            self.say("354 go ahead")
+            message = b"".join(row.removeprefix(b".") for row in iter(self.lines.readline, b".\r\n"))
+            self.mail = email.message_from_bytes(message, policy=email.policy.default)
+            self.say("250 queued")
+        else:
+            self.say("250 ok")
+
+
+def run(relay, options, exit_code, password=PASSWORD):
+    command = (
+        "baseline.csv tonight.csv --phase-limit 5 --ratio-limit 1.25 --archive reports"
+        f" --from array@example.org --to ann@example.org --relay 127.0.0.1:{relay.port} {options}"
+    )
+    settings = {**os.environ, "SMTP_PASSWORD": password, "SSL_CERT_FILE": os.path.abspath("relay.pem")}
+    done = subprocess.run(
+        [os.environ["PROGRAM"], *command.split()], env=settings, capture_output=True, text=True
+    )
+    assert done.returncode == exit_code, (done.returncode, done.stderr)
+    assert password not in done.stdout + done.stderr
+    relay.join(10)
+    return done
+
+
+def attached_csv(relay, done):
+    """Returns the mail's CSV, after checking that the mail is what was archived."""
+    folder = pathlib.Path("reports", done.stdout.rpartition("Archived as ")[2].partition(".")[0])
+    [attachment] = relay.mail.iter_attachments()
+    contents = attachment.get_payload(decode=True)
+    assert contents == (folder / "comparison.csv").read_bytes()
+    summary = relay.mail.get_body().get_content().replace("\r\n", "\n")
+    assert summary == (folder / "summary.txt").read_text()
+    return contents.decode()
+
+
+def test_each_kind_of_security():
+    for security, login in [("starttls", "--user array"), ("tls", "--user array"), ("plain", "")]:
+        relay = Relay(security)
+        done = run(relay, f"--security {security} {login} --to bob@example.org", 0)
+        assert ("AUTH" in relay.commands) == relay.is_encrypted == (security != "plain")
+        assert relay.recipients == ["ann@example.org", "bob@example.org"]
+        assert "A1,flagged,phase,1,1,1,355,8,13" in attached_csv(relay, done)
+
+
+def test_password_waits_for_encryption():
+    relay = Relay("plain")
+    assert "doesn't offer STARTTLS" in run(relay, "--user array", 4).stderr
+    assert "AUTH" not in relay.commands and relay.mail is None
+
+
+def test_wrong_password_is_not_echoed():
+    done = run(Relay("starttls"), "--user array", 4, password="marlin")
+    assert "the relay refused the login with 535" in done.stderr
+
+
+def test_one_bad_address_does_not_stop_the_rest():
+    relay = Relay("starttls")
+    done = run(relay, "--to gone@example.org", 5)
+    assert "mailed to everyone but gone@example.org (550 no such user)" in done.stderr
+    assert relay.recipients == ["ann@example.org"] and relay.mail is not None
+
+
+def write_calibration(name, readings):
+    rows = (f"{element},{amplitude},{phase}\n" for element, (amplitude, phase) in readings.items())
+    pathlib.Path(name).write_text(HEADER + "".join(rows))
+
+
+def test_large_array_against_exact_fractions():
+    rng = random.Random(1)
+    baseline, tonight = {}, {}
+    for index in range(50_000):
+        amplitude, phase = 10 ** rng.uniform(-6, 9), rng.uniform(-180, 180)
+        if rng.random() < 0.99:
+            baseline[f"E{index}"] = (repr(amplitude), repr(phase))
+        if rng.random() < 0.99:
+            drifted = (amplitude * rng.uniform(0.7, 1.4), (phase + rng.gauss(0, 4)) % 360)
+            tonight[f"E{index}"] = tuple(f"{number:.18e}" for number in drifted)
+    write_calibration("baseline.csv", baseline)
+    write_calibration("tonight.csv", tonight)
+
+    relay = Relay("starttls")
+    rows = list(csv.DictReader(io.StringIO(attached_csv(relay, run(relay, "", 0)))))
+    assert [row["element"] for row in rows] == list(baseline | tonight)
+    for row in rows:
+        was, now = baseline.get(row["element"]), tonight.get(row["element"])
+        if was is None or now is None:
+            assert (row["status"], row["amplitude_ratio"], row["phase_change"]) == ("missing", "", "")
+            continue
+
+        ratio = Fraction(now[0]) / Fraction(was[0])
+        change = 180 - (180 - Fraction(now[1]) + Fraction(was[1])) % 360
+        is_flagged = abs(change) > 5 or not Fraction(4, 5) <= ratio <= Fraction(5, 4)
+        assert Fraction(row["phase_change"]) == change, row
+        assert Fraction(row["amplitude_ratio"]) == round(ratio, 6), row
+        assert row["status"] == ("flagged" if is_flagged else "ok"), row
+
+
+subprocess.run(
+    "openssl req -x509 -newkey rsa:2048 -nodes -days 2 -keyout relay.key -out relay.pem"
+    " -subj /CN=relay -addext subjectAltName=IP:127.0.0.1"
+    " -addext basicConstraints=critical,CA:FALSE".split(),
+    check=True,
+    capture_output=True,
+)
+write_calibration("baseline.csv", {"A1": (1, 355)})
+write_calibration("tonight.csv", {"A1": (1, 8)})
+test_each_kind_of_security()
+test_password_waits_for_encryption()
+test_wrong_password_is_not_echoed()
+test_one_bad_address_does_not_stop_the_rest()
+test_large_array_against_exact_fractions()
