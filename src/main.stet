@@ -13,6 +13,10 @@ import ./login { Login }
 import ./relay { Relay, Security, SmtpRelay }
 import ./report { Report }
 
+// There's no other way to send mail or to write a file, so these functions' claims cover every run.
+claim never uses Relay except [delivery.deliver]
+claim never uses files except [files.read, archive.save]
+
 // An email address on the command line.
 data Email { address: smtp.Address }
 
@@ -102,6 +106,10 @@ fn read_login(options: Options) -> Login? {
 }
 
 fn run(options: Options) {
+  claim if succeeds {
+    any delivery.deliver(_, _) returned receipt { receipt.outcome is :accepted }
+  }
+
   addresses = Addresses { from: options.from.address, to: options.to.map(given => given.address) }
   relay = SmtpRelay {
     address: options.relay,

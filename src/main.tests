@@ -103,6 +103,22 @@ test "a mail that the relay doesn't confirm isn't called a success" with scenari
   })
 }
 
+test "whatever fails, what was mailed is in the archive" with scenarios {
+  with_tool(() => {
+    since = checkpoint()
+    outcome = simulate(() => run_tool())
+    scenarios.power_loss()
+
+    mails = since.outgoing_calls("MAIL").size
+    expect mails <= 1
+    if outcome.exit_code == 0 { expect mails == 1 }
+    if mails == 1 {
+      expect scenarios.count_files_containing(expected_csv) == 1
+      expect scenarios.count_files_containing("B1  not in the baseline\n") == 1
+    }
+  })
+}
+
 test "the password isn't printed, archived or mailed" with scenarios {
   with_tool(settings: ["SMTP_PASSWORD=swordfish"], () => {
     since = checkpoint()
