@@ -3,6 +3,7 @@
 // With floats, a change from 0.1 to 0.4 degrees would be past a limit of 0.3. The built-in Decimal
 // has too few digits to hold both a weak coupling and a correlator's raw count.
 import big
+import system
 
 const places = 30
 const max_exponent = 999
@@ -35,7 +36,7 @@ fn parse(text: Str) -> Number? {
   fraction = after_point else ""
   if not fraction.bytes.all(byte => byte.is_digit()) { return none }
 
-  digits = try big.Integer.parse_decimal("{whole}{fraction}")
+  digits = try big.Integer.parse_decimal("{whole}{fraction}", max_digits: system.no_limit)
   Number { units: shift(digits, places + exponent - fraction.size) }
 }
 

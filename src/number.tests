@@ -15,6 +15,10 @@ test "rounds at the thirtieth decimal place" {
   expect reprinted("-1e-999") == "0"
 }
 
+test "a number may have any count of digits" {
+  expect reprinted("7".repeat(5001)) == "7".repeat(5001)
+}
+
 test "refuses what isn't a number" {
   text = each("", "-", ".", ".-5", "1.2.3", "1,5", "1 ", "e5", "1e", "1e1000", "nan", "inf", "0x10")
   expect Number.read(text) is none
