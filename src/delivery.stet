@@ -42,7 +42,8 @@ pub fn deliver(report: Report, addresses: Addresses) -> Receipt {
   claim before Archive.store(kept) { kept == report }
   claim before Relay.send(mail) { mail.to.map(mailbox => mailbox.address) == addresses.to }
 
-  // It's sent once, and only the relay can say that it was accepted.
+  // An archived report is sent once, and only the relay can say that it was accepted.
+  claim Archive.store called and succeeds == (Archive.store returned :stored(_))
   claim Relay.send.calls.size <= 1
   claim if succeeds { Relay.send called }
   claim if succeeds and result.outcome is :accepted { Relay.send returned :ended(:accepted) }

@@ -37,6 +37,12 @@ test "a report that can't be archived isn't mailed" {
   expect Relay.send never called
 }
 
+test "a mail that only some engineers got is reported as that" {
+  outcome = Outcome.partly_accepted("bob@example.org (550 no such user)")
+  Relay.send.answer_next(:ended(outcome))
+  expect deliver_sample().outcome == outcome
+}
+
 test "a send that's interrupted may have gone through" {
   Relay.send.answer_next(each(:timed_out, :canceled, :malformed))
   expect deliver_sample().outcome is :unconfirmed(_)
