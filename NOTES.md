@@ -7,6 +7,9 @@
   phase change is judged by its size, whatever its sign.
 - **Are amplitudes linear?** The spec takes their ratio, so they're read as linear and not as dB. A
   file with a negative amplitude is refused.
+- **Should one bad row stop the report?** Today it does. A repeated element, or a value that's blank
+  or NaN, refuses the whole file with its line number, and nothing is mailed. So whatever runs the
+  command each night has to watch its exit code.
 
 ## Rules that must always hold
 1. A phase change is taken the short way around. It's above -180 and at most 180 degrees, and
@@ -18,3 +21,23 @@
 5. A report in the archive is never overwritten.
 6. The command never says that the report was mailed unless the relay took it for every engineer.
 7. The relay's password is never printed, archived or sent unencrypted.
+
+## Other rules
+- A drift that's exactly at its limit isn't flagged. A missing element is counted apart from the
+  flagged ones.
+- The report is mailed every time, even if nothing has drifted. A failed mail isn't tried again.
+- Columns may come in any order and any case. Other columns, blank rows and spaces around a cell are
+  ignored. Element names have to match exactly, case included.
+- A file with only its header is valid, and every element is then missing from it.
+- A number may have an exponent from -999 to 999. It's rounded to 30 decimal places as it's read,
+  and the comparison is exact from there.
+- The ratio is tonight's amplitude over the baseline's. It's shown to 6 places, but flagging doesn't
+  round it.
+- If the baseline's amplitude is 0, the ratio is left blank, and the amplitude is flagged unless
+  tonight's is 0 too.
+- Rows follow the baseline's order, and then come the elements that only tonight's file has.
+- In the CSV, a name that a spreadsheet would run as a formula gets a ' before it.
+- Dates and times are in UTC. Runs in the same second get archive folders that end in -2, -3 and so
+  on.
+- A run that fails while it's archiving may leave a folder with no summary.txt. It wasn't mailed.
+- The relay gets 10 minutes for each reply.
