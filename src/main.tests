@@ -103,6 +103,14 @@ test "a mail that the relay doesn't confirm isn't called a success" with scenari
   })
 }
 
+test "recipients that the relay refused are named" with scenarios {
+  with_tool(() => {
+    Relay.send.answer_next(:ended(:partly_accepted("bob@example.org (550 no such user)")))
+    problem = "was mailed to everyone but bob@example.org (550 no such user)"
+    expect run_tool() == failure(5, "the report is archived as {first_run}, but {problem}")
+  })
+}
+
 test "whatever fails, what was mailed is in the archive" with scenarios {
   with_tool(() => {
     since = checkpoint()
