@@ -5,6 +5,7 @@ import server/scenarios {
   CommandResult, checkpoint, mail_relay_address, set_peer, read_file, run_command, write_file,
 }
 import ./samples { baseline_file, expected_csv, expected_summary, tonight_file }
+import ./scripted_relay { Answer, Script, relay_address }
 
 const usual_options = "--phase-limit 5 --ratio-limit 1.25 --archive reports"
 const first_run = "2027-01-07T030000Z"
@@ -108,6 +109,101 @@ test "recipients that the relay refused are named" with scenarios {
     Relay.send.answer_next(:ended(:partly_accepted("bob@example.org (550 no such user)")))
     problem = "was mailed to everyone but bob@example.org (550 no such user)"
     expect run_tool() == failure(5, "the report is archived as {first_run}, but {problem}")
+  })
+}
+
+const engineers: List<Text> = ["ann@example.org", "bob@example.org", "cy@example.org"]
+
+// Mails all three engineers. Returns how the command ended, and whom the relay took the mail for.
+fn run_against(script: Script) -> (CommandResult, List<Text>) {
+  to = engineers.map(engineer => "--to {engineer}").join(" ")
+  mail_options = "--from array@example.org {to} --relay {relay_address} --security plain"
+  (delivered_to, outcome) = tasks.all(
+    () => scripted_relay.serve(script),
+    () => run_command("baseline.csv tonight.csv {usual_options} {mail_options}"),
+  )
+
+  expect_archived(first_run)
+  (outcome, delivered_to)
+}
+
+fn mail_failure(exit_code: Int, problem: Str) -> CommandResult {
+  failure(exit_code, "the report is archived as {first_run}, but {problem}")
+}
+
+test "a relay that refuses every engineer hasn't been sent the report" with scenarios {
+  with_tool(() => {
+    answer = each(Answer.refuse, Answer.greylist)
+    script = Script { recipients: [answer, answer, answer], offers_pipelining: each(false, true) }
+    (outcome, delivered_to) = run_against(script)
+    expect outcome == mail_failure(4, "wasn't mailed: the relay answered {answer.reply}")
+    expect delivered_to.is_empty()
+  })
+}
+
+test "one refused engineer is named, and the others get the report" with scenarios {
+  with_tool(() => {
+    var script = Script {
+      recipients: [:accept, :accept, :accept],
+      offers_pipelining: each(false, true),
+    }
+
+    refused = each(0..3)
+    script.recipients[refused] = :refuse
+    (outcome, delivered_to) = run_against(script)
+    expect outcome == mail_failure(5, "was mailed to everyone but {engineers[refused]} (550 no)")
+    expect delivered_to == engineers.filter(engineer => engineer != engineers[refused])
+  })
+}
+
+test "a relay that accepts every engineer can still refuse the mail" with scenarios {
+  with_tool(() => {
+    script = Script { recipients: [:accept, :accept, :accept], message: :refuse }
+    expect run_against(script).0 == mail_failure(4, "wasn't mailed: the relay answered 550 no")
+  })
+}
+
+// Checks that the command says no more and no less than is known about who has the report.
+fn expect_truthful(script: Script) {
+  (outcome, delivered_to) = run_against(script)
+  left_out = engineers.filter(engineer => not delivered_to.has(engineer))
+  if left_out.is_empty() {
+    expect outcome.exit_code == 0 and outcome.stdout.ends_with("Mailed to 3 recipients.\n")
+    return
+  }
+
+  expect outcome.stdout == ""
+  if not delivered_to.is_empty() {
+    expect outcome.exit_code == 5 and outcome.stderr.contains("was mailed to everyone but")
+    expect engineers.filter(engineer => outcome.stderr.contains(engineer)) == left_out
+  } else if script.message is :garble | :hang_up {
+    expect outcome.exit_code == 5 and outcome.stderr.contains("may not have been mailed")
+  } else {
+    expect outcome.exit_code == 4 and outcome.stderr.contains("wasn't mailed")
+  }
+}
+
+test "says who has the report, however the relay answers for each" (
+  answers: [Answer; 3],
+  offers_pipelining: Bool,
+) with scenarios {
+  with_tool(() => expect_truthful(Script { recipients: answers, offers_pipelining }))
+}
+
+test "says who has the report, however the relay answers the mail" with scenarios {
+  with_tool(() => {
+    first = each(Answer.accept, Answer.refuse)
+    expect_truthful(Script { recipients: [first, :accept, :forward], message: each(Answer.all) })
+  })
+}
+
+test "nothing is mailed if the relay doesn't accept the sender" with scenarios {
+  with_tool(() => {
+    expect_truthful(Script {
+      recipients: [:accept, :accept, :accept],
+      sender: each(Answer.greylist, Answer.refuse, Answer.garble, Answer.hang_up),
+      offers_pipelining: each(false, true),
+    })
   })
 }
 

@@ -22,9 +22,9 @@ HEADER = "element,amplitude,phase\n"
 class Relay(threading.Thread):
     """Serves one connection. `security` is starttls, tls or plain."""
 
-    def __init__(self, security):
+    def __init__(self, security, refused=("gone@example.org",)):
         super().__init__(daemon=True)
-        self.security = security
+        self.security, self.refused = security, refused
         self.listener = socket.create_server(("127.0.0.1", 0))
         self.port = self.listener.getsockname()[1]
         self.commands, self.recipients, self.mail = [], [], None
@@ -65,7 +65,7 @@ class Relay(threading.Thread):
         elif command == "AUTH":
             login = base64.b64decode(line.split()[2]).decode().split("\0")[1:]
             self.say("235 ok" if login == ["array", PASSWORD] else f"535 {login} is wrong")
-        elif command == "RCPT" and "gone@" in line:
+        elif command == "RCPT" and any(f"<{address}>" in line for address in self.refused):
             self.say("550 no such user")
         elif command == "RCPT":
             self.recipients.append(line[len("RCPT TO:<"):-1])
@@ -132,6 +132,20 @@ def test_one_bad_address_does_not_stop_the_rest():
     assert relay.recipients == ["ann@example.org"] and relay.mail is not None
 
 
+def test_first_address_refused():
+    relay = Relay("starttls", refused=["ann@example.org"])
+    done = run(relay, "--to bob@example.org", 5)
+    assert "mailed to everyone but ann@example.org (550 no such user)" in done.stderr
+    assert relay.recipients == ["bob@example.org"] and relay.mail is not None
+
+
+def test_every_address_refused():
+    relay = Relay("starttls", refused=["ann@example.org", "bob@example.org"])
+    done = run(relay, "--to bob@example.org", 4)
+    assert "wasn't mailed: the relay answered 550 no such user" in done.stderr
+    assert done.stdout == "" and relay.mail is None
+
+
 def write_calibration(name, readings):
     rows = (f"{element},{amplitude},{phase}\n" for element, (amplitude, phase) in readings.items())
     pathlib.Path(name).write_text(HEADER + "".join(rows))
@@ -180,4 +194,6 @@ test_each_kind_of_security()
 test_password_waits_for_encryption()
 test_wrong_password_is_not_echoed()
 test_one_bad_address_does_not_stop_the_rest()
+test_first_address_refused()
+test_every_address_refused()
 test_large_array_against_exact_fractions()
