@@ -13,6 +13,10 @@ pub data ArchiveFolder { path: Path }
 
 pub ArchiveFolder is Archive {
   fn store(self, report: Report) -> Archive.store {
+    // It only says `stored` once this report has been saved in this archive.
+    claim before save(folder, kept) { identical(folder, @path) and kept == report }
+    claim if result is :stored(name) { save returned name }
+
     :stored(save(@path, report) catch e { return :failed(e.unquoted()) })
   }
 }
@@ -37,7 +41,30 @@ fn make_run_folder(archive: Path, at: Moment) -> Text {
   }
 }
 
+// These are for the claims, which can't write out a path themselves.
+fn folder_path(archive: Path, name: Str) -> Path { "{archive}/{name}" }
+fn csv_path(archive: Path, name: Str) -> Path { "{archive}/{name}/comparison.csv" }
+fn summary_path(archive: Path, name: Str) -> Path { "{archive}/{name}/summary.txt" }
+
+spec fn was_made(folder: Path) -> Bool {
+  any file_details.make_folder(made, _, is_durable) returned _ {
+    identical(made, folder) and is_durable
+  }
+}
+
+spec fn was_saved(file: Path, contents: Str) -> Bool {
+  any io.save_new(path, saved, _) returned _ { identical(path, file) and saved == contents.bytes }
+}
+
+// Returns the name of the report's folder.
 fn save(archive: Path, report: Report) -> Text {
+  // The folder is a new one, and holds both files in full.
+  claim if succeeds {
+    was_made(folder_path(archive, result))
+      and was_saved(csv_path(archive, result), report.csv)
+      and was_saved(summary_path(archive, result), report.summary)
+  }
+
   // Only a call that can't replace a file is used to write one.
   claim never uses files except [io.make_folders, file_details.make_folder, io.save_new]
 

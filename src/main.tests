@@ -223,6 +223,20 @@ test "whatever fails, what was mailed is in the archive" with scenarios {
   })
 }
 
+test "whatever fails, earlier reports stay, and a summary has its CSV" with scenarios {
+  with_tool(() => {
+    files = ["reports/{first_run}/comparison.csv", "reports/{first_run}/summary.txt"]
+    for file in files { write_file(file, "earlier") }
+    _ = simulate(() => run_tool())
+    scenarios.power_loss()
+
+    for file in files { expect read_file(file) == "earlier" }
+    if scenarios.count_files_containing("B1  not in the baseline\n") > 0 {
+      expect scenarios.count_files_containing(expected_csv) == 1
+    }
+  })
+}
+
 test "the password isn't printed, archived or mailed" with scenarios {
   with_tool(settings: ["SMTP_PASSWORD=swordfish"], () => {
     since = checkpoint()
