@@ -32,7 +32,8 @@ pub fn deliver(report: Report, addresses: Addresses) -> Receipt {
   // What's mailed has been archived.
   claim before Relay.send(mail) {
     any Archive.store(kept) returned :stored(_) {
-      mail.text == kept.summary
+      mail.subject == kept.subject
+        and mail.text == kept.summary
         and mail.attachments.size == 1
         and mail.attachments[0].bytes == kept.csv.bytes
     }

@@ -24,9 +24,34 @@ pub data SmtpRelay { address: settings.Peer, security: Security, login: Login? =
 
 pub SmtpRelay is Relay {
   fn send(self, mail: smtp.Mail) -> Relay.send {
+    // The relay is asked for every recipient, and is given the whole of this mail.
+    claim before smtp.Client.new(_, _, to, _) { to == mail.to.map(mailbox => mailbox.address) }
+    claim before smtp.Client.write_data(_, data, _) {
+      any smtp.Mail.write(written, _, _, message) returned _ {
+        written == mail and data == message.bytes
+      }
+    }
+
+    claim before smtp.Client.end_data(_, _) { smtp.Client.write_data returned true }
+
+    claim if result is :ended(:accepted) { was_taken_for_everyone() }
+
+    // The password is never written to a connection that isn't encrypted.
+    claim before smtp.Client.sign_in(client, _, _, _) { is_guarding_password(client) }
+
     var session = open(self, mail) catch e { return :ended(:not_sent(e.operator_message())) }
     :ended(session.run(self) catch e { session.outcome_of(e.operator_message()) })
   }
+}
+
+// Whether the relay's own replies took the mail, and refused no recipient.
+spec fn was_taken_for_everyone() -> Bool {
+  any smtp.Client.read(client, _, _) returned :sent { client.refusals.is_empty() }
+}
+
+// The smtp library proves that a consistent client only writes the password if it `can_sign_in`.
+spec fn is_guarding_password(client: smtp.Client) -> Bool {
+  client.is_consistent() and (not client.can_sign_in() or Tls.connect returned :secured)
 }
 
 type Session {
@@ -71,8 +96,13 @@ fn open(relay: SmtpRelay, mail: smtp.Mail) -> Session {
 }
 
 fn Session.run(edit self, relay: SmtpRelay) -> Outcome {
+  claim if succeeds and result is :accepted { was_taken_for_everyone() }
+
   var step = smtp.Step.need_input
   loop {
+    invariant step is not :sent or was_taken_for_everyone()
+    invariant step is :sent | :partly_sent | :failed(_) | :need_input or not @client.is_finished()
+
     step = match step {
       :need_input => tasks.limit_waits(reply_timeout, () => @exchange())
       :start_tls => {
@@ -107,6 +137,9 @@ fn Session.flush(edit self) {
 
 // Sends the commands that are waiting, and reads until the relay has answered them.
 fn Session.exchange(edit self) -> smtp.Step {
+  claim if succeeds and result is :sent { was_taken_for_everyone() }
+  claim if succeeds and result is :start_tls | :sign_in | :send_body { not @client.is_finished() }
+
   @flush()
   loop {
     reply = @connection.next() else fail error.other("the relay closed the connection")
