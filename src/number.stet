@@ -21,6 +21,8 @@ fn power_of_ten(exponent: Size) -> big.Integer { big.Integer.from_int(10).pow(ex
 
 // Returns `digits` times 10^`exponent`, rounded to a whole number.
 fn shift(digits: big.Integer, exponent: Int) -> big.Integer {
+  claim if exponent >= 0 { result.value() == digits.value() * big.power(10, exponent) }
+
   if exponent >= 0 { return digits.mul(power_of_ten(exponent)) }
   digits.div_rounded(power_of_ten(-exponent), :half_even) else panic("a power of ten isn't 0")
 }
@@ -102,7 +104,26 @@ pub fn Number.is_above_product(self, factor: Number, other: Number) -> Bool {
 // Returns the quotient, rounded to `kept_places` decimal places, or none if `divisor` is 0.
 pub fn Number.divided_by(self, divisor: Number, kept_places: Size) -> Number? {
   require kept_places <= places
+  claim (result is none) == (divisor.value() == 0)
+
+  // It's off by at most half of the last place that's kept.
+  claim if result is some(quotient) and divisor.value() > 0 {
+    error = quotient.value() * divisor.value() - @value() * one.value()
+    2 * max(error, -error) <= big.power(10, places - kept_places) * divisor.value()
+  }
 
   digits = try shift(@units, kept_places).div_rounded(divisor.units, :half_even)
+  proof big.exponents_add(10, kept_places, places - kept_places)
+  spec scale = big.power(10, kept_places)
+  spec step = big.power(10, places - kept_places)
+  spec off = digits.value() * divisor.value() - @value() * scale
+  prove one.value() == scale * step
+  prove step > 0
+  prove if divisor.value() > 0 { -divisor.value() <= 2 * off <= divisor.value() }
+  prove if divisor.value() > 0 {
+    -divisor.value() * step <= 2 * off * step <= divisor.value() * step
+  }
+
+  prove digits.value() * step * divisor.value() - @value() * one.value() == off * step
   Number { units: shift(digits, places - kept_places) }
 }

@@ -1,5 +1,6 @@
 // Words a comparison for the engineers.
 import csv
+import system
 import time
 import unicode
 import ./comparison { Finding, Row }
@@ -12,6 +13,64 @@ const ratio_places = 6
 pub data Run { at: Moment, baseline_name: Text, tonight_name: Text, limits: Limits }
 
 pub data Report { at: Moment, subject: Text, summary: Text, csv: Text }
+
+spec fn status_word(finding: Finding) -> Text {
+  :compared(_, _, measured) = finding else return "missing"
+  if measured.is_phase_past_limit or measured.is_ratio_past_limit { "flagged" } else { "ok" }
+}
+
+spec fn reason_words(finding: Finding) -> Text {
+  match finding {
+    :compared(_, _, measured) => match (
+      measured.is_phase_past_limit,
+      measured.is_ratio_past_limit,
+    ) {
+      (true, true) => "phase and amplitude"
+      (true, false) => "phase"
+      (false, true) => "amplitude"
+      (false, false) => ""
+    }
+    :missing_tonight(_) => "not in tonight's file"
+    :missing_from_baseline(_) => "not in the baseline"
+  }
+}
+
+// What the CSV has to say for a row under each heading. It's blank where there's nothing to say.
+spec fn cell(row: Row, heading: Str) -> Text {
+  match (heading, row.finding) {
+    ("element", _) => row.element
+    ("status", _) => status_word(row.finding)
+    ("reason", _) => reason_words(row.finding)
+    ("baseline_amplitude", :compared(was, _, _) | :missing_tonight(was)) => "{was.amplitude}"
+    ("baseline_phase", :compared(was, _, _) | :missing_tonight(was)) => "{was.phase}"
+    ("tonight_amplitude", :compared(_, now, _) | :missing_from_baseline(now)) => "{now.amplitude}"
+    ("tonight_phase", :compared(_, now, _) | :missing_from_baseline(now)) => "{now.phase}"
+    ("phase_change", :compared(_, _, measured)) => "{measured.phase_change}"
+    ("amplitude_ratio", :compared(was, now, _)) => ratio_cell(was, now)
+    else => ""
+  }
+}
+
+// Whether a line that was read from a CSV holds `cells`, once any ' that guards a formula is
+// removed.
+spec fn reads_as(line: [List<u8>], cells: [Text]) -> Bool {
+  line.size == cells.size
+    and every column, text in cells { csv.reads_back_as(line[column], text, true) }
+}
+
+spec fn cells_for(row: Row) -> List<Text> {
+  opaque
+  csv_header.map(heading => cell(row, heading))
+}
+
+// Whether a CSV reader finds the header in `text`, and then just one line for each row, in order.
+pub spec fn is_csv_of(text: Str, rows: [Row]) -> Bool {
+  lines = csv.table_of(text, ',')
+  csv.is_table(text, ',', system.no_limit)
+    and lines.size == rows.size + 1
+    and reads_as(lines[0], csv_header)
+    and every at, row in rows { reads_as(lines[at + 1], cells_for(row)) }
+}
 
 type Status = ok | flagged | missing
 
@@ -40,6 +99,11 @@ fn reason(finding: Finding) -> Str {
 
 // A baseline amplitude of 0 gives no ratio, so its cell is blank.
 fn ratio_cell(was: Reading, now: Reading) -> Text {
+  claim result == match now.amplitude.divided_by(was.amplitude, 6) {
+    some(ratio) => "{ratio}"
+    none => ""
+  }
+
   now.amplitude.divided_by(was.amplitude, ratio_places).map(ratio => "{ratio}") else ""
 }
 
@@ -50,6 +114,8 @@ const csv_header: List<Text> = [
 ]
 
 fn csv_cells(row: Row) -> List<Text> {
+  claim result == cells_for(row)
+
   labels: List<Text> = [row.element, status(row.finding).name, reason(row.finding)]
   numbers: List<Text> = match row.finding {
     :compared(was, now, measured) => [
@@ -68,9 +134,28 @@ fn csv_cells(row: Row) -> List<Text> {
 }
 
 fn write_csv(rows: [Row]) -> Text {
+  claim is_csv_of(result, rows)
+
   var writer = csv.Writer.for_people(',')
   writer.write_row(csv_header)
-  for row in rows { writer.write_row(csv_cells(row)) }
+  spec var written: List<List<Text>> = [csv_header]
+  proof csv.written_table_grows(writer.pending_text(), "", written, 0, writer)
+  for at, row in rows {
+    invariant writer.escapes_formulas() and writer.separator_byte() == ','
+    invariant written.size == at + 1 and written[0] == csv_header
+    invariant every i in 0..at { written[i + 1] == cells_for(rows[i]) }
+    invariant csv.has_valid_row_sizes(written)
+    invariant csv.is_written_table(writer.pending_text(), written, ',', true)
+
+    spec before = writer.pending_text()
+    cells = csv_cells(row)
+    writer.write_row(cells)
+    spec written = written + [cells]
+    proof csv.written_table_grows(writer.pending_text(), before, written, at + 1, writer)
+  }
+
+  proof csv.written_table_reads_back(writer.pending_text(), written, ',', true)
+  prove every i, cells in written { reads_as(csv.table_of(writer.pending_text(), ',')[i], cells) }
   writer.take_text()
 }
 
@@ -120,6 +205,8 @@ fn list_missing(rows: [Row]) -> Text {
 }
 
 pub fn write(rows: [Row], run: Run) -> Report {
+  claim is_csv_of(result.csv, rows)
+
   headline = subject(rows, run.at)
   var summary = "{headline}\n\n{describe_run(run)}"
   if count(rows, :flagged) > 0 { summary.add("\nFlagged:\n{list_flagged(rows)}") }
