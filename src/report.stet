@@ -72,6 +72,23 @@ pub spec fn is_csv_of(text: Str, rows: [Row]) -> Bool {
     and every at, row in rows { reads_as(lines[at + 1], cells_for(row)) }
 }
 
+// The rows that have this status in the CSV.
+spec fn marked(rows: [Row], word: Str) -> List<Row> {
+  rows.filter(row => status_word(row.finding) == word)
+}
+
+// The line that a row gets in one of the summary's lists repeats these cells of the CSV.
+spec fn flagged_line(row: Row) -> List<Text> {
+  [
+    cell(row, "element"),
+    cell(row, "phase_change"),
+    cell(row, "amplitude_ratio"),
+    cell(row, "reason"),
+  ]
+}
+
+spec fn missing_line(row: Row) -> List<Text> { [cell(row, "element"), cell(row, "reason")] }
+
 type Status = ok | flagged | missing
 
 fn status(finding: Finding) -> Status {
@@ -162,6 +179,12 @@ fn write_csv(rows: [Row]) -> Text {
 fn count(rows: [Row], wanted: Status) -> Int { rows.count(row => status(row.finding) == wanted) }
 
 fn subject(rows: [Row], at: Moment) -> Text {
+  spec flagged = marked(rows, "flagged").size
+  spec missing = marked(rows, "missing").size
+  spec ok = marked(rows, "ok").size
+  claim result == "Calibration drift {time.date(at)}: {flagged} flagged, {missing} missing, {ok} ok"
+  claim flagged + missing + ok == rows.size
+
   counts = "{count(rows, :flagged)} flagged, {count(rows, :missing)} missing, {count(rows, :ok)} ok"
   "Calibration drift {time.date(at)}: {counts}"
 }
@@ -180,8 +203,17 @@ fn describe_run(run: Run) -> Text {
 }
 
 fn list_flagged(rows: [Row]) -> Text {
+  claim any unicode.format_table(listed, _) returned text {
+    text == result
+      and listed.size > 0
+      and listed[1..] == marked(rows, "flagged").map(row => flagged_line(row))
+  }
+
   var lines: List<List<Text>> = [["Element", "Phase change", "Amplitude ratio", "Past its limit"]]
-  for row in rows {
+  for at, row in rows {
+    invariant lines.size > 0
+    invariant lines[1..] == marked(rows[..at], "flagged").map(done => flagged_line(done))
+
     if row.finding is :compared(was, now, measured) and measured.is_flagged() {
       lines.push([
         row.element,
@@ -196,8 +228,14 @@ fn list_flagged(rows: [Row]) -> Text {
 }
 
 fn list_missing(rows: [Row]) -> Text {
+  claim any unicode.format_table(listed, _) returned text {
+    text == result and listed == marked(rows, "missing").map(row => missing_line(row))
+  }
+
   var lines = List<List<Text>>()
-  for row in rows {
+  for at, row in rows {
+    invariant lines == marked(rows[..at], "missing").map(done => missing_line(done))
+
     if status(row.finding) is :missing { lines.push([row.element, reason(row.finding)]) }
   }
 
@@ -206,6 +244,13 @@ fn list_missing(rows: [Row]) -> Text {
 
 pub fn write(rows: [Row], run: Run) -> Report {
   claim is_csv_of(result.csv, rows)
+  claim result.subject == subject(rows, run.at)
+
+  // The summary starts with the subject, and has each list unless the CSV has nothing for it.
+  claim result.summary
+    == "{result.subject}\n\n{describe_run(run)}"
+      + (if marked(rows, "flagged").is_empty() { "" } else { "\nFlagged:\n{list_flagged(rows)}" })
+      + (if marked(rows, "missing").is_empty() { "" } else { "\nMissing:\n{list_missing(rows)}" })
 
   headline = subject(rows, run.at)
   var summary = "{headline}\n\n{describe_run(run)}"

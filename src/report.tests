@@ -23,7 +23,7 @@ test "any name fills just one cell of one row" (element: Text) {
   expect csv.unescape_formula(cells[0]) == element
 }
 
-fn summary_for(baseline: Str, tonight: Str) -> Text {
+fn report_for(baseline: Str, tonight: Str) -> Report {
   at = time.parse("2027-01-07T03:00:00Z") else panic("that's a time")
   run = Run {
     at,
@@ -32,8 +32,10 @@ fn summary_for(baseline: Str, tonight: Str) -> Text {
     limits: usual_limits(),
   }
 
-  write(rows_for(baseline, tonight), run).summary
+  write(rows_for(baseline, tonight), run)
 }
+
+fn summary_for(baseline: Str, tonight: Str) -> Text { report_for(baseline, tonight).summary }
 
 test "the summary lists the flagged and the missing" {
   expect summary_for(baseline_file, tonight_file) == expected_summary
@@ -47,4 +49,64 @@ test "a quiet night's summary has no lists" {
 
 test "a name can't add lines or terminal codes to the summary" {
   expect list_missing([lost("A\n\u{1b}[2J")]) == "A\u{fffd}\u{fffd}[2J  not in tonight's file\n"
+}
+
+// An element that's in neither, one or both of the files. Small numbers often land on a limit.
+data Element { baseline: Sample?, tonight: Sample? }
+data Sample { amplitude: SmallAmplitude, phase: SmallPhase, turns: i8 }
+type SmallAmplitude = Int where 0 <= it <= 6
+type SmallPhase = Int where -6 <= it <= 6
+
+fn file_of(samples: [Sample?]) -> Text {
+  var text = "element,amplitude,phase\n"
+  for index, sample in samples {
+    Sample { amplitude, phase, turns } = sample else continue
+    text.add("E{index},{amplitude},{phase + 360 * Int(turns)}\n")
+  }
+
+  text
+}
+
+// The spec's rule in whole numbers, at 5 degrees and a ratio of 5/4.
+fn expected_status(element: Element) -> Str? {
+  match (element.baseline, element.tonight) {
+    (none, none) => none
+    (some(was), some(now)) => {
+      has_turned = (now.phase - was.phase).abs() > 5
+      has_scaled = 4 * max(was.amplitude, now.amplitude) > 5 * min(was.amplitude, now.amplitude)
+      if has_turned or has_scaled { "flagged" } else { "ok" }
+    }
+    else => "missing"
+  }
+}
+
+// Returns the lines under a title, each with single spaces. There are none if it isn't there.
+fn section(summary: Str, title: Str) -> List<Text> {
+  (_, some(rest)) = summary.cut_text("\n{title}\n") else return []
+  rest.cut_text("\n\n").0.lines().map(line => single_spaced(line))
+}
+
+fn single_spaced(line: Str) -> Text { line.words().list().join(" ") }
+
+test "the CSV follows the spec, and the subject and summary agree with it" (elements: [Element]) {
+  baseline = file_of(elements.map(element => element.baseline))
+  report = report_for(baseline, file_of(elements.map(element => element.tonight)))
+  lines = csv.rows(report.csv, ',')
+  for index, element in elements {
+    statuses = lines.filter(line => line[0] == "E{index}").map(line => line[1])
+    expect statuses.size <= 1 and statuses.first() == expected_status(element)
+  }
+
+  flagged = lines.filter(line => line[1] == "flagged")
+  missing = lines.filter(line => line[1] == "missing")
+  ok_count = lines.size - 1 - flagged.size - missing.size
+  expect ok_count == elements.count(element => expected_status(element) == "ok")
+  expect report.subject.ends_with(": {flagged.size} flagged, {missing.size} missing, {ok_count} ok")
+  expect report.summary.starts_with("{report.subject}\n")
+
+  listed = section(report.summary, "Flagged:")
+  expect listed.is_empty() == flagged.is_empty()
+  expect listed.last_items(max(listed.size - 1, 0))
+    == flagged.map(line => single_spaced("{line[0]} {line[8]} {line[5]} {line[2]}"))
+  expect section(report.summary, "Missing:") == missing.map(line => "{line[0]} {line[2]}")
 }

@@ -9,6 +9,7 @@ import io
 import os
 import pathlib
 import random
+import re
 import socket
 import ssl
 import subprocess
@@ -151,6 +152,23 @@ def write_calibration(name, readings):
     pathlib.Path(name).write_text(HEADER + "".join(rows))
 
 
+def check_summary(mail, rows):
+    """Checks that the subject's counts and the summary's lists agree with the CSV's rows."""
+    flagged, missing, ok = (
+        [row for row in rows if row["status"] == status] for status in ["flagged", "missing", "ok"]
+    )
+    assert mail["subject"].endswith(f": {len(flagged)} flagged, {len(missing)} missing, {len(ok)} ok")
+
+    headline, _, flagged_list, missing_list = (
+        [re.split("  +", line) for line in part.splitlines()]
+        for part in mail.get_body().get_content().replace("\r\n", "\n").split("\n\n")
+    )
+    assert headline == [[mail["subject"]]]
+    columns = ["element", "phase_change", "amplitude_ratio", "reason"]
+    assert flagged_list[2:] == [[row[column] for column in columns] for row in flagged]
+    assert missing_list[1:] == [[row["element"], row["reason"]] for row in missing]
+
+
 def test_large_array_against_exact_fractions():
     rng = random.Random(1)
     baseline, tonight = {}, {}
@@ -167,6 +185,7 @@ def test_large_array_against_exact_fractions():
     relay = Relay("starttls")
     rows = list(csv.DictReader(io.StringIO(attached_csv(relay, run(relay, "", 0)))))
     assert [row["element"] for row in rows] == list(baseline | tonight)
+    check_summary(relay.mail, rows)
     for row in rows:
         was, now = baseline.get(row["element"]), tonight.get(row["element"])
         if was is None or now is None:
