@@ -1,6 +1,7 @@
 // The command: reads the options and both calibrations, and reports on their differences.
 import cli
 import io
+import net
 import settings
 import smtp
 import system
@@ -16,6 +17,9 @@ import ./report { Report }
 // There's no other way to send mail or to write a file, so these functions' claims cover every run.
 claim never uses Relay except [delivery.deliver]
 claim never uses files except [files.read, archive.save]
+
+// The real archive has saved the report before the relay is even called.
+claim before net.connect(_, _) { archive.save returned _ }
 
 // An email address on the command line.
 data Email { address: smtp.Address }
@@ -66,11 +70,39 @@ table Trouble   | exit_code: u8 {
 data Failure { trouble: Trouble, message: Text }
 
 fn read_calibration(path: Path, name: Str) -> Calibration {
+  claim if succeeds {
+    any calibration.parse(text) returned parsed {
+      identical(parsed, result)
+        and any io.read_text(from, _) returned read { identical(from, path) and read == text }
+    }
+  }
+
   text = io.read_text(path) catch e { fail Failure { trouble: :bad_input, message: e.unquoted() } }
   calibration.parse(text) catch e { fail Failure { trouble: :bad_input, message: "{name}: {e}" } }
 }
 
+spec fn was_read(file: cli.File, contents: Calibration) -> Bool {
+  any read_calibration(path, _) returned parsed {
+    identical(path, file.path()) and identical(parsed, contents)
+  }
+}
+
 fn make_report(options: Options) -> Report {
+  // Each file and each limit is used as what the command line says it is.
+  claim before comparison.compare(was, now, used) {
+    was_read(options.baseline, was)
+      and was_read(options.tonight, now)
+      and used.phase == options.phase_limit
+      and used.ratio == options.ratio_limit
+  }
+
+  // The report is written from the whole comparison.
+  claim before report.write(given, _) {
+    any comparison.compare(_, _, _) returned all { given == all }
+  }
+
+  claim if succeeds { report.write returned result }
+
   baseline = read_calibration(options.baseline.path(), options.baseline.text())
   tonight = read_calibration(options.tonight.path(), options.tonight.text())
   limits = Limits { phase: options.phase_limit, ratio: options.ratio_limit }
@@ -105,10 +137,17 @@ fn read_login(options: Options) -> Login? {
     else fail Failure { trouble: :bad_input, message: "--user needs a password in SMTP_PASSWORD" }
 }
 
+spec fn was_mailed() -> Bool {
+  any delivery.deliver(_, _) returned receipt { receipt.outcome is :accepted }
+}
+
 fn run(options: Options) {
-  claim if succeeds {
-    any delivery.deliver(_, _) returned receipt { receipt.outcome is :accepted }
+  claim before delivery.deliver(sent, given) {
+    make_report(options) returned sent and given.to == options.to.map(email => email.address)
   }
+
+  claim if succeeds { was_mailed() }
+  claim before Console.print(_) { was_mailed() }
 
   addresses = Addresses { from: options.from.address, to: options.to.map(given => given.address) }
   relay = SmtpRelay {
@@ -133,6 +172,9 @@ fn run(options: Options) {
 }
 
 fn main() -> u8 {
+  // Unless it was asked for its help, it only exits with 0 after a run that succeeded.
+  claim result != 0 or cli.read failed _ or run returned _
+
   options = cli.read<Options>("drift-mailer") catch e { return cli.report(e) }
   run(options) catch failure {
     message = system.unquoted_line(failure.message)
