@@ -20,13 +20,21 @@ InvalidLine is Shown {
   fn text(self) -> Text { "line {@line}: {@problem.message}" }
 }
 
-data Columns { element: Size, amplitude: Size, phase: Size }
+// Where each value is in a row, and how many cells a row has.
+data Columns { element: Size, amplitude: Size, phase: Size, count: Size }
 
-fn find_columns(names: [Text]) -> Columns? {
+fn find_column(names: [Text], name: Str, line: Size) -> Size {
+  if names.count(each => each == name) > 1 { fail csv.ParseError { line, kind: :duplicate_column } }
+  names.find(name) else fail InvalidLine { line, problem: :missing_column }
+}
+
+fn find_columns(header: [Text], line: Size) -> Columns {
+  names = header.map(name => name.trim().lower_ascii())
   Columns {
-    element: try names.find("element"),
-    amplitude: try names.find("amplitude"),
-    phase: try names.find("phase"),
+    element: find_column(names, "element", line),
+    amplitude: find_column(names, "amplitude", line),
+    phase: find_column(names, "phase", line),
+    count: names.size,
   }
 }
 
@@ -41,20 +49,32 @@ fn add_row(edit calibration: Calibration, cells: [Text], columns: Columns) {
   calibration[element] = Reading { amplitude, phase }
 }
 
-pub fn parse(text: Str) -> Calibration {
-  var reader = csv.named_reader(text, ',')
-  reader.rename_columns(name => name.trim().lower_ascii())
-  columns = find_columns(reader.names)
-    else fail InvalidLine { line: reader.line, problem: :missing_column }
+// Moves to the next row that isn't blank. A spreadsheet saves a blank row as a line of commas.
+fn next_filled_row(edit reader: csv.Reader) -> Bool {
+  while reader.next() {
+    if not reader.row.all(cell => cell.is_blank()) { return true }
+  }
+
+  false
+}
+
+fn parse_strict(text: Str) -> Calibration {
+  var reader = csv.reader(text, ',')
+  if not next_filled_row(edit reader) { fail InvalidLine { line: 1, problem: :missing_column } }
+  columns = find_columns(reader.row, reader.line)
 
   var calibration = Calibration()
-  while reader.next() {
-    // A spreadsheet saves a blank row as a line of commas.
-    if reader.row.all(cell => cell.is_blank()) { continue }
+  while next_filled_row(edit reader) {
+    line = reader.line
+    if reader.row.size != columns.count { fail csv.ParseError { line, kind: :wrong_cell_count } }
     add_row(edit calibration, reader.row, columns) catch problem {
-      fail InvalidLine { line: reader.line, problem }
+      fail InvalidLine { line, problem }
     }
   }
 
   calibration
+}
+
+pub fn parse(text: Str) -> Calibration {
+  parse_strict(csv.repair(text, ',', csv.Leniency { trim_around_quotes: true }))
 }

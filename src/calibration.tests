@@ -37,5 +37,21 @@ test "a bad row is refused with its line" {
   }
 
   expect parse("{start}B,1,{each("", "inf")}") fails InvalidLine { line: 4, problem: :bad_phase }
-  expect parse("{start}B,1") fails csv.ParseError { line: 4, kind: :wrong_cell_count }
+  expect parse("{start}B,{each("1", "1,5,0")}") fails csv.ParseError {
+    line: 4,
+    kind: :wrong_cell_count,
+  }
+}
+
+test "a blank row is ignored, whatever its width and wherever it is" {
+  blank = each("  ", "\t", ",", ",,,,", `"", `)
+  expect parse("{blank}\n{header}A,1,0\n{blank}\nB,1,0\n{blank}").keys() == ["A", "B"]
+}
+
+test "other columns are ignored, even if two have the same name" {
+  expect parse("note,element,amplitude,phase,Note\nx,A,1,0,y\n").get("A") == reading("1", "0")
+}
+
+test "spaces around a quoted cell are ignored" {
+  expect parse(header + ` "A, spare" , "1" ,0`).get("A, spare") == reading("1", "0")
 }
