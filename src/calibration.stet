@@ -28,7 +28,17 @@ fn find_column(names: [Text], name: Str, line: Size) -> Size {
   names.find(name) else fail InvalidLine { line, problem: :missing_column }
 }
 
+spec fn is_headed(header: [Text], column: Int, name: Str) -> Bool {
+  header.get(column) is some(heading) and heading.trim().lower_ascii() == name
+}
+
 fn find_columns(header: [Text], line: Size) -> Columns {
+  claim if succeeds {
+    is_headed(header, result.element, "element")
+      and is_headed(header, result.amplitude, "amplitude")
+      and is_headed(header, result.phase, "phase")
+  }
+
   names = header.map(name => name.trim().lower_ascii())
   Columns {
     element: find_column(names, "element", line),
@@ -38,7 +48,23 @@ fn find_columns(header: [Text], line: Size) -> Columns {
   }
 }
 
+// Whether the calibration has this row's element, with the numbers that the row gives it.
+spec fn has_row(calibration: Calibration, cells: [Text], columns: Columns) -> Bool {
+  columns.element < cells.size
+    and columns.amplitude < cells.size
+    and columns.phase < cells.size
+    and calibration.get(cells[columns.element].trim()) is some(reading)
+    and Number.read(cells[columns.amplitude].trim()) == reading.amplitude
+    and Number.read(cells[columns.phase].trim()) == reading.phase
+}
+
 fn add_row(edit calibration: Calibration, cells: [Text], columns: Columns) {
+  claim if succeeds {
+    has_row(calibration, cells, columns) and calibration.size == old calibration.size + 1
+  }
+
+  claim every element, reading in old calibration { calibration.get(element) == reading }
+
   element = cells[columns.element].trim()
   if element.is_empty() { fail Problem.blank_element }
   if calibration.has(element) { fail Problem.repeated_element }
@@ -51,6 +77,16 @@ fn add_row(edit calibration: Calibration, cells: [Text], columns: Columns) {
 
 // Moves to the next row that isn't blank. A spreadsheet saves a blank row as a line of commas.
 fn next_filled_row(edit reader: csv.Reader) -> Bool {
+  // It skips exactly the blank rows, and only returns false at the end of the file.
+  claim before csv.Reader.next(read) {
+    csv.Reader.next never called or every cell in read.row { cell.is_blank() }
+  }
+
+  claim if succeeds { last csv.Reader.next returned result }
+  claim if succeeds and result {
+    any cell in reader.row { not cell.is_blank() }
+  }
+
   while reader.next() {
     if not reader.row.all(cell => cell.is_blank()) { return true }
   }
@@ -58,13 +94,31 @@ fn next_filled_row(edit reader: csv.Reader) -> Bool {
   false
 }
 
+// Whether the calibration has every row that has been added so far.
+spec fn has_added_rows(calibration: Calibration) -> Bool {
+  every add_row(_, cells, columns) returned _ { has_row(calibration, cells, columns) }
+}
+
 fn parse_strict(text: Str) -> Calibration {
+  // Each filled row after the header becomes one element, and is still there at the end.
+  claim before add_row(_, cells, _) {
+    last next_filled_row(read) returned true and cells == read.row
+  }
+
+  claim if succeeds { last next_filled_row returned false }
+  claim if succeeds {
+    result.size == next_filled_row.calls.size - 2 and has_added_rows(result)
+  }
+
   var reader = csv.reader(text, ',')
   if not next_filled_row(edit reader) { fail InvalidLine { line: 1, problem: :missing_column } }
   columns = find_columns(reader.row, reader.line)
 
   var calibration = Calibration()
   while next_filled_row(edit reader) {
+    invariant calibration.size == next_filled_row.calls.size - 1
+    invariant has_added_rows(calibration)
+
     line = reader.line
     if reader.row.size != columns.count { fail csv.ParseError { line, kind: :wrong_cell_count } }
     add_row(edit calibration, reader.row, columns) catch problem {
