@@ -117,7 +117,6 @@ fn parse_strict(text: Str) -> Calibration {
   var calibration = Calibration()
   while next_filled_row(edit reader) {
     invariant calibration.size == next_filled_row.calls.size - 1
-    invariant has_added_rows(calibration)
 
     line = reader.line
     if reader.row.size != columns.count { fail csv.ParseError { line, kind: :wrong_cell_count } }

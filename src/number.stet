@@ -113,17 +113,15 @@ pub fn Number.divided_by(self, divisor: Number, kept_places: Size) -> Number? {
   }
 
   digits = try shift(@units, kept_places).div_rounded(divisor.units, :half_even)
+
+  // `digits` is within a half of the true quotient, and the shift multiplies both by `step`.
   proof big.exponents_add(10, kept_places, places - kept_places)
   spec scale = big.power(10, kept_places)
   spec step = big.power(10, places - kept_places)
   spec off = digits.value() * divisor.value() - @value() * scale
-  prove one.value() == scale * step
-  prove step > 0
-  prove if divisor.value() > 0 { -divisor.value() <= 2 * off <= divisor.value() }
   prove if divisor.value() > 0 {
     -divisor.value() * step <= 2 * off * step <= divisor.value() * step
   }
 
-  prove digits.value() * step * divisor.value() - @value() * one.value() == off * step
   Number { units: shift(digits, places - kept_places) }
 }

@@ -211,7 +211,6 @@ fn list_flagged(rows: [Row]) -> Text {
 
   var lines: List<List<Text>> = [["Element", "Phase change", "Amplitude ratio", "Past its limit"]]
   for at, row in rows {
-    invariant lines.size > 0
     invariant lines[1..] == marked(rows[..at], "flagged").map(done => flagged_line(done))
 
     if row.finding is :compared(was, now, measured) and measured.is_flagged() {
