@@ -247,6 +247,14 @@ test "the password isn't printed, archived or mailed" with scenarios {
   })
 }
 
+test "whatever fails, the password isn't printed or archived" with scenarios {
+  with_tool(settings: ["SMTP_PASSWORD=swordfish"], () => {
+    outcome = simulate(() => run_tool("--user array"))
+    expect not (outcome.stdout + outcome.stderr).contains("swordfish")
+    expect scenarios.count_files_containing("swordfish") == 0
+  })
+}
+
 test "says what's wrong with a file" with scenarios {
   with_tool(() => {
     write_file("tonight.csv", "element,amplitude,phase\nA1,1,north\n")

@@ -124,9 +124,9 @@ fn Session.run(edit self, relay: SmtpRelay) -> Outcome {
       }
       :partly_sent => {
         @quit()
-        return :partly_accepted(@describe_refusals())
+        return :partly_accepted(@describe_refusals(relay))
       }
-      :failed(failure) => return @outcome_of_failure(failure)
+      :failed(failure) => return @outcome_of_failure(failure, relay)
     }
   }
 }
@@ -153,9 +153,16 @@ fn Session.quit(edit self) {
   @flush() catch _ {}
 }
 
-fn Session.describe_refusals(self) -> Text {
+// Returns one of the relay's replies in a form that's safe to print.
+fn SmtpRelay.quote(self, code: Int, text: Str) -> Text {
+  "{code} {if @login is some(given) { given.hide_password(text) } else { text }}"
+}
+
+fn Session.describe_refusals(self, relay: SmtpRelay) -> Text {
   @client.refusals
-    .map(refusal => "{@recipients[refusal.index].as_str()} ({refusal.raw_code} {refusal.text})")
+    .map(refusal => {
+      "{@recipients[refusal.index].as_str()} ({relay.quote(refusal.raw_code, refusal.text)})"
+    })
     .join(", ")
 }
 
@@ -164,11 +171,11 @@ fn Session.outcome_of(self, reason: Str) -> Outcome {
   if @has_ended_message { :unconfirmed(reason) } else { :not_sent(reason) }
 }
 
-fn Session.outcome_of_failure(self, failure: smtp.Failure) -> Outcome {
+fn Session.outcome_of_failure(self, failure: smtp.Failure, relay: SmtpRelay) -> Outcome {
   reason = match failure {
     // The text of this reply could repeat the password.
     :refused if @client.stage() is :sign_in => "the relay refused the login with {@client.code}"
-    :refused => "the relay answered {@client.code} {@client.last_reply_text}"
+    :refused => "the relay answered {relay.quote(@client.code, @client.last_reply_text)}"
     :malformed => "the relay's reply isn't valid SMTP"
     :no_tls => "the relay doesn't offer STARTTLS"
     :no_auth_method => "the relay doesn't offer AUTH PLAIN or AUTH LOGIN"

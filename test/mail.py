@@ -23,9 +23,9 @@ HEADER = "element,amplitude,phase\n"
 class Relay(threading.Thread):
     """Serves one connection. `security` is starttls, tls or plain."""
 
-    def __init__(self, security, refused=("gone@example.org",)):
+    def __init__(self, security, refused=("gone@example.org",), refusal="550 no such user"):
         super().__init__(daemon=True)
-        self.security, self.refused = security, refused
+        self.security, self.refused, self.refusal = security, refused, refusal
         self.listener = socket.create_server(("127.0.0.1", 0))
         self.port = self.listener.getsockname()[1]
         self.commands, self.recipients, self.mail = [], [], None
@@ -67,7 +67,7 @@ class Relay(threading.Thread):
             login = base64.b64decode(line.split()[2]).decode().split("\0")[1:]
             self.say("235 ok" if login == ["array", PASSWORD] else f"535 {login} is wrong")
         elif command == "RCPT" and any(f"<{address}>" in line for address in self.refused):
-            self.say("550 no such user")
+            self.say(self.refusal)
         elif command == "RCPT":
             self.recipients.append(line[len("RCPT TO:<"):-1])
             self.say("250 ok")
@@ -124,6 +124,12 @@ def test_password_waits_for_encryption():
 def test_wrong_password_is_not_echoed():
     done = run(Relay("starttls"), "--user array", 4, password="marlin")
     assert "the relay refused the login with 535" in done.stderr
+
+
+def test_password_is_not_echoed_after_login():
+    for options, exit_code in [("", 4), ("--to bob@example.org", 5)]:
+        relay = Relay("starttls", ["ann@example.org"], f"550 not for array:{PASSWORD}")
+        assert "550 not for array:[password]" in run(relay, f"--user array {options}", exit_code).stderr
 
 
 def test_one_bad_address_does_not_stop_the_rest():
@@ -212,6 +218,7 @@ write_calibration("tonight.csv", {"A1": (1, 8)})
 test_each_kind_of_security()
 test_password_waits_for_encryption()
 test_wrong_password_is_not_echoed()
+test_password_is_not_echoed_after_login()
 test_one_bad_address_does_not_stop_the_rest()
 test_first_address_refused()
 test_every_address_refused()
