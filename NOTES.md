@@ -21,6 +21,7 @@
 5. A report in the archive is never overwritten.
 6. The command never says that the report was mailed unless the relay took it for every engineer.
 7. The relay's password is never printed, archived or sent unencrypted.
+8. The subject's counts and the summary's lists agree with the CSV.
 
 ## Other rules
 - A drift that's exactly at its limit isn't flagged. A missing element is counted apart from the
@@ -40,4 +41,7 @@
 - Dates and times are in UTC. Runs in the same second get archive folders that end in -2, -3 and so
   on.
 - A run that fails while it's archiving may leave a folder with no summary.txt. It wasn't mailed.
+- If the relay refuses some engineers, the rest still get the mail. If it refuses them all, the
+  report counts as not mailed.
+- If a relay's reply repeats the password, it's printed with [password] in its place.
 - The relay gets 10 minutes for each reply.
