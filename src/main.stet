@@ -137,8 +137,10 @@ fn read_login(options: Options) -> Login? {
     else fail Failure { trouble: :bad_input, message: "--user needs a password in SMTP_PASSWORD" }
 }
 
+// Naming the SMTP client rules out a stand-in for the relay that only says it was accepted.
 spec fn was_mailed() -> Bool {
-  any delivery.deliver(_, _) returned receipt { receipt.outcome is :accepted }
+  smtp.Client.read returned :sent
+    and any delivery.deliver(_, _) returned receipt { receipt.outcome is :accepted }
 }
 
 fn run(options: Options) {
@@ -146,6 +148,7 @@ fn run(options: Options) {
     make_report(options) returned sent and given.to == options.to.map(email => email.address)
   }
 
+  claim delivery.deliver.calls.size <= 1
   claim if succeeds { was_mailed() }
   claim before Console.print(_) { was_mailed() }
 
