@@ -132,6 +132,12 @@ def test_password_is_not_echoed_after_login():
         assert "550 not for array:[password]" in run(relay, f"--user array {options}", exit_code).stderr
 
 
+def test_encoded_password_is_not_echoed():
+    login = base64.b64encode(f"\0array\0{PASSWORD}".encode()).decode()
+    relay = Relay("starttls", ["ann@example.org"], f"550 5.7.1 not allowed after AUTH PLAIN {login}")
+    assert login not in run(relay, "--user array", 4).stderr
+
+
 def test_one_bad_address_does_not_stop_the_rest():
     relay = Relay("starttls")
     done = run(relay, "--to gone@example.org", 5)
@@ -219,6 +225,7 @@ test_each_kind_of_security()
 test_password_waits_for_encryption()
 test_wrong_password_is_not_echoed()
 test_password_is_not_echoed_after_login()
+test_encoded_password_is_not_echoed()
 test_one_bad_address_does_not_stop_the_rest()
 test_first_address_refused()
 test_every_address_refused()
