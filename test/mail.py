@@ -12,6 +12,7 @@ import random
 import re
 import socket
 import ssl
+import string
 import subprocess
 import threading
 from fractions import Fraction
@@ -21,11 +22,15 @@ HEADER = "element,amplitude,phase\n"
 
 
 class Relay(threading.Thread):
-    """Serves one connection. `security` is starttls, tls or plain."""
+    """Serves one connection. `security` is starttls, tls or plain. It gives `refusal` for the
+    addresses in `refused`, and at `refused_step`, which is a command, "greeting" or "message"."""
 
-    def __init__(self, security, refused=("gone@example.org",), refusal="550 no such user"):
+    def __init__(
+        self, security, refused=("gone@example.org",), refusal="550 no such user", refused_step=None
+    ):
         super().__init__(daemon=True)
         self.security, self.refused, self.refusal = security, refused, refusal
+        self.refused_step = refused_step
         self.listener = socket.create_server(("127.0.0.1", 0))
         self.port = self.listener.getsockname()[1]
         self.commands, self.recipients, self.mail = [], [], None
@@ -47,7 +52,7 @@ class Relay(threading.Thread):
         self.lines = self.connection.makefile("rb")
         if self.security == "tls":
             self.encrypt()
-        self.say("220 ready")
+        self.say(self.refusal if self.refused_step == "greeting" else "220 ready")
         try:
             while line := self.lines.readline().decode().strip():
                 self.answer(line)
@@ -57,7 +62,9 @@ class Relay(threading.Thread):
     def answer(self, line):
         command = line.split()[0]
         self.commands.append(command)
-        if command == "EHLO":
+        if command == self.refused_step:
+            self.say(self.refusal)
+        elif command == "EHLO":
             can_upgrade = self.security == "starttls" and not self.is_encrypted
             self.say("250-relay\r\n250 " + ("STARTTLS" if can_upgrade else "AUTH PLAIN"))
         elif command == "STARTTLS":
@@ -75,7 +82,7 @@ class Relay(threading.Thread):
             self.say("354 go ahead")
             message = b"".join(row.removeprefix(b".") for row in iter(self.lines.readline, b".\r\n"))
             self.mail = email.message_from_bytes(message, policy=email.policy.default)
-            self.say("250 queued")
+            self.say(self.refusal if self.refused_step == "message" else "250 queued")
         else:
             self.say("250 ok")
 
@@ -136,6 +143,30 @@ def test_encoded_password_is_not_echoed():
     login = base64.b64encode(f"\0array\0{PASSWORD}".encode()).decode()
     relay = Relay("starttls", ["ann@example.org"], f"550 5.7.1 not allowed after AUTH PLAIN {login}")
     assert login not in run(relay, "--user array", 4).stderr
+
+
+def test_no_wording_of_a_refusal_can_reveal_the_password():
+    """A relay could spell the password in any way at all. So after a run with a login, what's
+    printed has to be the same whatever words follow a refusal's codes."""
+    rng = random.Random(1)
+
+    def printed(step, code, lines):
+        refusal = "".join(f"{code}-{line}\r\n" for line in lines[:-1]) + f"{code} {lines[-1]}"
+        relay = Relay("tls", ["bob@example.org"], refusal, step)
+        exit_code = 4 if step else 5
+        done = run(relay, "--security tls --user array --to bob@example.org", exit_code)
+        return re.sub("archived as [^,]*", "", done.stdout + done.stderr)
+
+    def draw_line():
+        alphabet = rng.choice([string.printable[:95], string.digits + ". ", PASSWORD + " é"])
+        return "".join(rng.choices(alphabet, k=rng.choice([1, 9, 60, 900])))
+
+    for step in ["greeting", "EHLO", "AUTH", "MAIL", None, "RCPT", "DATA", "message"]:
+        for code, status in [(550, "5.7.1 "), (451, "")]:
+            expected = printed(step, code, [f"{status}no"])
+            for _ in range(5):
+                lines = [status + draw_line() for _ in range(rng.randint(1, 4))]
+                assert printed(step, code, lines) == expected, (step, lines)
 
 
 def test_one_bad_address_does_not_stop_the_rest():
@@ -225,6 +256,7 @@ test_each_kind_of_security()
 test_password_waits_for_encryption()
 test_wrong_password_is_not_echoed()
 test_password_is_not_echoed_after_login()
+test_no_wording_of_a_refusal_can_reveal_the_password()
 test_encoded_password_is_not_echoed()
 test_one_bad_address_does_not_stop_the_rest()
 test_first_address_refused()
