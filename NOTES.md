@@ -43,5 +43,6 @@
 - A run that fails while it's archiving may leave a folder with no summary.txt. It wasn't mailed.
 - If the relay refuses some engineers, the rest still get the mail. If it refuses them all, the
   report counts as not mailed.
-- If a relay's reply repeats the password, it's printed with [password] in its place.
+- With `--user`, a relay's refusal is printed as just its codes, such as 550 5.1.1, since its words
+  could repeat the password.
 - The relay gets 10 minutes for each reply.

@@ -17,8 +17,3 @@ pub fn from_environment(user: Str) -> Login? {
 pub fn Login.sign_in(self, edit client: smtp.Client, edit outgoing: List<u8>) -> smtp.Step {
   client.sign_in(@user, reveal @password.bytes, edit outgoing)
 }
-
-// A relay that has been given the password could repeat it in any later reply.
-pub fn Login.hide_password(self, reply: Str) -> Text {
-  reply.replace(reveal @password, "[password]")
-}

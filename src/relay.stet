@@ -153,9 +153,21 @@ fn Session.quit(edit self) {
   @flush() catch _ {}
 }
 
-// Returns one of the relay's replies in a form that's safe to print.
+// Returns the enhanced status code (RFC 3463) that a reply's text starts with, such as 5.1.1.
+fn status_code(text: Str) -> Text? {
+  word = try text.words().first()
+  parts = word.split('.').list()
+  is_code = parts.size == 3
+    and parts[0] is "2" | "4" | "5"
+    and parts.all(part => part.size <= 3 and part.parse_digits(10) is not none)
+  if is_code { word } else { none }
+}
+
+// Returns one of the relay's replies in a form that's safe to print. A relay that knows the
+// password could repeat it in any spelling, so with a login only the reply's codes are kept.
 fn SmtpRelay.quote(self, code: Int, text: Str) -> Text {
-  "{code} {if @login is some(given) { given.hide_password(text) } else { text }}"
+  if @login is none { return "{code} {text}" }
+  if status_code(text) is some(status) { "{code} {status}" } else { "{code}" }
 }
 
 fn Session.describe_refusals(self, relay: SmtpRelay) -> Text {
@@ -172,10 +184,10 @@ fn Session.outcome_of(self, reason: Str) -> Outcome {
 }
 
 fn Session.outcome_of_failure(self, failure: smtp.Failure, relay: SmtpRelay) -> Outcome {
+  reply = relay.quote(@client.code, @client.last_reply_text)
   reason = match failure {
-    // The text of this reply could repeat the password.
-    :refused if @client.stage() is :sign_in => "the relay refused the login with {@client.code}"
-    :refused => "the relay answered {relay.quote(@client.code, @client.last_reply_text)}"
+    :refused if @client.stage() is :sign_in => "the relay refused the login with {reply}"
+    :refused => "the relay answered {reply}"
     :malformed => "the relay's reply isn't valid SMTP"
     :no_tls => "the relay doesn't offer STARTTLS"
     :no_auth_method => "the relay doesn't offer AUTH PLAIN or AUTH LOGIN"

@@ -62,3 +62,10 @@ test "nothing goes to a relay whose certificate is wrong" with scenarios {
     expect since.outgoing_calls("MAIL").is_empty()
   })
 }
+
+test "a status code is three short numbers at the start of a reply" {
+  expect status_code("5.7.60 not allowed\n5.7.60 to send as this sender") == "5.7.60"
+  expect status_code("4.2.0") == "4.2.0"
+  expect status_code(each("", "no 5.1.1", "5.1", "5.1.", "5.1.1.1", "7.1.1", "5.1.1234", "5.a.1"))
+    is none
+}

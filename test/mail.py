@@ -134,9 +134,12 @@ def test_wrong_password_is_not_echoed():
 
 
 def test_password_is_not_echoed_after_login():
-    for options, exit_code in [("", 4), ("--to bob@example.org", 5)]:
-        relay = Relay("starttls", ["ann@example.org"], f"550 not for array:{PASSWORD}")
-        assert "550 not for array:[password]" in run(relay, f"--user array {options}", exit_code).stderr
+    for options, exit_code, ending in [
+        ("", 4, "the relay answered 550 5.7.1\n"),
+        ("--to bob@example.org", 5, "everyone but ann@example.org (550 5.7.1)\n"),
+    ]:
+        relay = Relay("starttls", ["ann@example.org"], f"550 5.7.1 not for array:{PASSWORD}")
+        assert run(relay, f"--user array {options}", exit_code).stderr.endswith(ending)
 
 
 def test_encoded_password_is_not_echoed():
@@ -256,8 +259,8 @@ test_each_kind_of_security()
 test_password_waits_for_encryption()
 test_wrong_password_is_not_echoed()
 test_password_is_not_echoed_after_login()
-test_no_wording_of_a_refusal_can_reveal_the_password()
 test_encoded_password_is_not_echoed()
+test_no_wording_of_a_refusal_can_reveal_the_password()
 test_one_bad_address_does_not_stop_the_rest()
 test_first_address_refused()
 test_every_address_refused()
