@@ -87,6 +87,25 @@ class Relay(threading.Thread):
             self.say("250 ok")
 
 
+class ImpatientRelay(Relay):
+    """Reads `max_bytes` of the message, gives `refusal` if it has one, and hangs up."""
+
+    def __init__(self, security, max_bytes, refusal):
+        self.max_bytes = max_bytes
+        super().__init__(security, refusal=refusal)
+
+    def answer(self, line):
+        if line != "DATA":
+            return super().answer(line)
+        self.say("354 go ahead")
+        self.lines.read(self.max_bytes)
+        if self.refusal:
+            self.say(self.refusal)
+        self.lines.close()
+        self.connection.close()
+        raise ConnectionAbortedError
+
+
 def run(relay, options, exit_code, password=PASSWORD):
     command = (
         "baseline.csv tonight.csv --phase-limit 5 --ratio-limit 1.25 --archive reports"
@@ -198,6 +217,17 @@ def write_calibration(name, readings):
     pathlib.Path(name).write_text(HEADER + "".join(rows))
 
 
+def write_long_report():
+    """Makes the mail some 40 MB, which is more than a connection can buffer."""
+    write_calibration("tonight.csv", {f"{index:01000}": (1, 0) for index in range(16_000)})
+
+
+def test_mail_refused_partway():
+    write_long_report()
+    done = run(ImpatientRelay("plain", 1000, "552 too big"), "--security plain", 4)
+    assert "wasn't mailed: the relay answered 552 too big" in done.stderr
+
+
 def check_summary(mail, rows):
     """Checks that the subject's counts and the summary's lists agree with the CSV's rows."""
     flagged, missing, ok = (
@@ -265,3 +295,4 @@ test_one_bad_address_does_not_stop_the_rest()
 test_first_address_refused()
 test_every_address_refused()
 test_large_array_against_exact_fractions()
+test_mail_refused_partway()
