@@ -228,6 +228,18 @@ def test_mail_refused_partway():
     assert "wasn't mailed: the relay answered 552 too big" in done.stderr
 
 
+def test_unfinished_mail_is_never_in_doubt():
+    """A relay can't deliver a mail whose end it was never sent, whatever it says and whenever."""
+    write_long_report()
+    rng = random.Random(1)
+    for security in ["plain", "tls"]:
+        for refusal in ["552 too big", "452 out of room", "421 shutting down", "250 ok", "ok", None]:
+            relay = ImpatientRelay(security, int(10 ** rng.uniform(0, 6)), refusal)
+            done = run(relay, f"--security {security}", 4)
+            if refusal and refusal[0] in "45":
+                assert f"wasn't mailed: the relay answered {refusal}" in done.stderr
+
+
 def check_summary(mail, rows):
     """Checks that the subject's counts and the summary's lists agree with the CSV's rows."""
     flagged, missing, ok = (
@@ -295,4 +307,5 @@ test_one_bad_address_does_not_stop_the_rest()
 test_first_address_refused()
 test_every_address_refused()
 test_large_array_against_exact_fractions()
+test_unfinished_mail_is_never_in_doubt()
 test_mail_refused_partway()
