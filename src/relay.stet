@@ -115,6 +115,13 @@ fn Session.run(edit self, relay: SmtpRelay) -> Outcome {
       }
       :send_body => {
         if not @client.write_data(@message, edit @outgoing) { panic("the body is due") }
+
+        // The body is sent ahead of its ending, so a mail that's cut off is known not to have gone.
+        @flush() catch error.Error { cause: :gone, .. } {
+          step = :need_input  // The relay may have said why it hung up.
+          continue
+        }
+
         @has_ended_message = true
         @client.end_data(edit @outgoing)
       }

@@ -307,5 +307,5 @@ test_one_bad_address_does_not_stop_the_rest()
 test_first_address_refused()
 test_every_address_refused()
 test_large_array_against_exact_fractions()
-test_unfinished_mail_is_never_in_doubt()
 test_mail_refused_partway()
+test_unfinished_mail_is_never_in_doubt()
