@@ -97,6 +97,7 @@ class ImpatientRelay(Relay):
     def answer(self, line):
         if line != "DATA":
             return super().answer(line)
+        self.connection.setsockopt(socket.SOL_SOCKET, socket.SO_RCVBUF, 1 << 18)
         self.say("354 go ahead")
         self.lines.read(self.max_bytes)
         if self.refusal:
@@ -218,8 +219,9 @@ def write_calibration(name, readings):
 
 
 def write_long_report():
-    """Makes the mail some 40 MB, which is more than a connection can buffer."""
-    write_calibration("tonight.csv", {f"{index:01000}": (1, 0) for index in range(16_000)})
+    """Makes the mail over 20 MB, which is more than a connection can buffer."""
+    for name in ["baseline.csv", "tonight.csv"]:
+        write_calibration(name, {f"{index:01000}": (1, 0) for index in range(16_000)})
 
 
 def test_mail_refused_partway():
