@@ -163,6 +163,14 @@ test "a relay that accepts every engineer can still refuse the mail" with scenar
   })
 }
 
+test "a relay that takes 4 minutes over each engineer still gets the mail" with scenarios {
+  with_tool(() => {
+    script = Script { recipients: [:accept, :accept, :accept], offers_pipelining: true, delay: 4m }
+    (outcome, delivered_to) = run_against(script)
+    expect outcome.exit_code == 0 and delivered_to == engineers
+  })
+}
+
 // Checks that the command says no more and no less than is known about who has the report.
 fn expect_truthful(script: Script) {
   (outcome, delivered_to) = run_against(script)

@@ -24,6 +24,7 @@ pub data Script {
   sender: Answer = :accept,
   message: Answer = :accept,
   offers_pipelining: Bool = false,
+  delay: Duration = 0s,  // how long it takes over each reply
 }
 
 // What the relay has seen and agreed to so far.
@@ -73,6 +74,7 @@ fn Conversation.hold(edit self, connection: net.Conn) {
     line = lines.line().utf8() else panic("the mailer only sends text")
     reply: Text = @reply_to(line) else continue
     if reply.is_empty() { return }
+    _ = tasks.sleep(@script.delay)
     connection.add("{reply}\r\n")
     if reply == Answer.shut_down.reply { return }
   }
