@@ -171,6 +171,27 @@ test "a relay that takes 4 minutes over each engineer still gets the mail" with 
   })
 }
 
+type SecondsAllowed = Int where 0 <= it < 600
+
+test "a relay that gives each reply within 10 minutes gets the mail" (
+  seconds: SecondsAllowed,
+  offers_pipelining: Bool,
+) with scenarios {
+  with_tool(() => {
+    delay = Duration.from_seconds(seconds)
+    script = Script { recipients: [:accept, :accept, :accept], offers_pipelining, delay }
+    (outcome, delivered_to) = run_against(script)
+    expect outcome.exit_code == 0 and delivered_to == engineers
+  })
+}
+
+test "a relay that takes longer than that is given up on" with scenarios {
+  with_tool(() => {
+    script = Script { recipients: [:accept, :accept, :accept], delay: 601s }
+    expect run_against(script).0 == mail_failure(4, "wasn't mailed: the peer timed out")
+  })
+}
+
 // Checks that the command says no more and no less than is known about who has the report.
 fn expect_truthful(script: Script) {
   (outcome, delivered_to) = run_against(script)
