@@ -45,4 +45,5 @@
   report counts as not mailed.
 - With `--user`, a relay's refusal is printed as just its codes, such as 550 5.1.1, since its words
   could repeat the password.
-- The relay gets 10 minutes for each reply.
+- The relay gets 10 minutes for each line of a reply, and 30 seconds to take each 64 KB of the mail.
+- A mail that's cut off before its end is sent counts as not mailed.

@@ -142,7 +142,8 @@ fn Session.flush(edit self) {
   if not @outgoing.is_empty() { @connection.add(replace(edit @outgoing, [])) }
 }
 
-// Sends the commands that are waiting, and reads until the relay has answered them.
+// Sends the commands that are waiting, and reads until a line has ended. Several replies may be
+// due, and each gets its own time limit.
 fn Session.exchange(edit self) -> smtp.Step {
   claim if succeeds and result is :sent { was_taken_for_everyone() }
   claim if succeeds and result is :start_tls | :sign_in | :send_body { not @client.is_finished() }
@@ -151,7 +152,7 @@ fn Session.exchange(edit self) -> smtp.Step {
   loop {
     reply = @connection.next() else fail error.other("the relay closed the connection")
     step = @client.read(reply, edit @outgoing)
-    if step is not :need_input or not @outgoing.is_empty() { return step }
+    if step is not :need_input or reply.has('\n') { return step }
   }
 }
 
