@@ -51,6 +51,15 @@ test "a name can't add lines or terminal codes to the summary" {
   expect list_missing([lost("A\n\u{1b}[2J")]) == "A\u{fffd}\u{fffd}[2J  not in tonight's file\n"
 }
 
+// A crash can leave a block of zero bytes in a file. It joins the next name, and hides some rows.
+test "a block of zeros in tonight's file doesn't blow up the summary" {
+  rows = List.filled_by(1000, index => "E{index},1,0\n").join("")
+  header = "element,amplitude,phase\n"
+  summary = summary_for(header + rows, "{header}{"\u{0}".repeat(4096)}E999,1,0\n")
+  expect summary.size < 50_000
+  expect summary.lines().has("E999  not in tonight's file")
+}
+
 // An element that's in neither, one or both of the files. Small numbers often land on a limit.
 data Element { baseline: Sample?, tonight: Sample? }
 data Sample { amplitude: SmallAmplitude, phase: SmallPhase, turns: i8 }
