@@ -97,6 +97,18 @@ fn section(summary: Str, title: Str) -> List<Text> {
 
 fn single_spaced(line: Str) -> Text { line.words().list().join(" ") }
 
+fn expect_lists_agree(report: Report) {
+  lines = csv.rows(report.csv, ',')
+  flagged = lines.filter(line => line[1] == "flagged")
+  missing = lines.filter(line => line[1] == "missing")
+
+  listed = section(report.summary, "Flagged:")
+  expect listed.is_empty() == flagged.is_empty()
+  expect listed.last_items(max(listed.size - 1, 0))
+    == flagged.map(line => single_spaced("{line[0]} {line[8]} {line[5]} {line[2]}"))
+  expect section(report.summary, "Missing:") == missing.map(line => "{line[0]} {line[2]}")
+}
+
 test "the CSV follows the spec, and the subject and summary agree with it" (elements: [Element]) {
   baseline = file_of(elements.map(element => element.baseline))
   report = report_for(baseline, file_of(elements.map(element => element.tonight)))
@@ -112,10 +124,22 @@ test "the CSV follows the spec, and the subject and summary agree with it" (elem
   expect ok_count == elements.count(element => expected_status(element) == "ok")
   expect report.subject.ends_with(": {flagged.size} flagged, {missing.size} missing, {ok_count} ok")
   expect report.summary.starts_with("{report.subject}\n")
+  expect_lists_agree(report)
+}
 
-  listed = section(report.summary, "Flagged:")
-  expect listed.is_empty() == flagged.is_empty()
-  expect listed.last_items(max(listed.size - 1, 0))
-    == flagged.map(line => single_spaced("{line[0]} {line[8]} {line[5]} {line[2]}"))
-  expect section(report.summary, "Missing:") == missing.map(line => "{line[0]} {line[2]}")
+// A flagged or missing element, whose name or ratio may be far wider than the others'.
+data Listed { is_missing: Bool, name_width: Width, ratio_width: Width }
+type Width = Int where 0 <= it <= 999
+
+test "a line of the summary isn't much longer than what it says" (elements: [Listed]) {
+  var baseline = "element,amplitude,phase\n", tonight = "element,amplitude,phase\n"
+  for index, element in elements {
+    name = "E{index}{"x".repeat(element.name_width)}"
+    baseline.add("{name},1,0\n")
+    if not element.is_missing { tonight.add("{name},1e{element.ratio_width},90\n") }
+  }
+
+  report = report_for(baseline, tonight)
+  for line in report.summary.lines() { expect line.size <= single_spaced(line).size + 200 }
+  expect_lists_agree(report)
 }
