@@ -9,6 +9,9 @@ import ./drift { Limits, Reading }
 // The ratio is only rounded to show it. Flagging goes by the amplitudes themselves.
 const ratio_places = 6
 
+// A longer cell doesn't widen its column, or one damaged name would pad every line of a list.
+const max_aligned_bytes = 60
+
 // What was compared, and when.
 pub data Run { at: Moment, baseline_name: Text, tonight_name: Text, limits: Limits }
 
@@ -202,8 +205,23 @@ fn describe_run(run: Run) -> Text {
   unicode.format_table(lines, [])
 }
 
+// Lines up the columns of a list. A line with a very long cell stands alone, so the lines before
+// and after it are lined up separately.
+fn lay_out(lines: [List<Text>], alignments: [unicode.Align]) -> Text {
+  var text = "", start = 0
+  for at, line in lines {
+    if line.any(entry => entry.size > max_aligned_bytes) {
+      text.add(unicode.format_table(lines[start..at], alignments))
+      text.add(unicode.format_table([line], alignments))
+      start = at + 1
+    }
+  }
+
+  text + unicode.format_table(lines[start..], alignments)
+}
+
 fn list_flagged(rows: [Row]) -> Text {
-  claim any unicode.format_table(listed, _) returned text {
+  claim any lay_out(listed, _) returned text {
     text == result
       and listed.size > 0
       and listed[1..] == marked(rows, "flagged").map(row => flagged_line(row))
@@ -223,11 +241,11 @@ fn list_flagged(rows: [Row]) -> Text {
     }
   }
 
-  unicode.format_table(lines, [:left, :right, :right])
+  lay_out(lines, [:left, :right, :right])
 }
 
 fn list_missing(rows: [Row]) -> Text {
-  claim any unicode.format_table(listed, _) returned text {
+  claim any lay_out(listed, _) returned text {
     text == result and listed == marked(rows, "missing").map(row => missing_line(row))
   }
 
@@ -238,7 +256,7 @@ fn list_missing(rows: [Row]) -> Text {
     if status(row.finding) is :missing { lines.push([row.element, reason(row.finding)]) }
   }
 
-  unicode.format_table(lines, [])
+  lay_out(lines, [])
 }
 
 pub fn write(rows: [Row], run: Run) -> Report {

@@ -51,6 +51,12 @@ test "a name can't add lines or terminal codes to the summary" {
   expect list_missing([lost("A\n\u{1b}[2J")]) == "A\u{fffd}\u{fffd}[2J  not in tonight's file\n"
 }
 
+test "the lines around a very long name are still lined up" {
+  long = "L".repeat(61)
+  lines: [List<Text>] = [["A", "1"], ["BCD", "2"], [long, "3"], ["EF", "4"], ["G", "5"]]
+  expect lay_out(lines, []) == "A    1\nBCD  2\n{long}  3\nEF  4\nG   5\n"
+}
+
 // A crash can leave a block of zero bytes in a file. It joins the next name, and hides some rows.
 test "a block of zeros in tonight's file doesn't blow up the summary" {
   rows = List.filled_by(1000, index => "E{index},1,0\n").join("")
