@@ -55,3 +55,19 @@ test "other columns are ignored, even if two have the same name" {
 test "spaces around a quoted cell are ignored" {
   expect parse(header + ` "A, spare" , "1" ,0`).get("A, spare") == reading("1", "0")
 }
+
+test "any kind of space around a cell is ignored" {
+  space = each("\t", "\u{a0}", "\u{2009}", "\u{3000}")
+  expect parse("{header}{space}A 1{space},1,0\n").keys() == ["A 1"]
+
+  cells: [Str] = ["element", "amplitude", "phase", "A", "1", "0"]
+  padded = cells.map(cell => "{space}{cell}{space}")
+  expect parse("{padded[..3].join(",")}\n{padded[3..].join(",")}").get("A") == reading("1", "0")
+}
+
+test "an invisible name is no name" {
+  expect parse("{header}{each("\u{a0}", "\u{200b}")},1,0") fails InvalidLine {
+    line: 2,
+    problem: :blank_element,
+  }
+}
