@@ -1,5 +1,6 @@
 // Reads a calibration file: CSV with the columns element, amplitude and phase.
 import csv
+import unicode
 import ./drift { Amplitude, Reading }
 import ./number { Number }
 
@@ -29,7 +30,7 @@ fn find_column(names: [Text], name: Str, line: Size) -> Size {
 }
 
 spec fn is_headed(header: [Text], column: Int, name: Str) -> Bool {
-  header.get(column) is some(heading) and heading.trim().lower_ascii() == name
+  header.get(column) is some(heading) and unicode.trim(heading).lower_ascii() == name
 }
 
 fn find_columns(header: [Text], line: Size) -> Columns {
@@ -39,7 +40,7 @@ fn find_columns(header: [Text], line: Size) -> Columns {
       and is_headed(header, result.phase, "phase")
   }
 
-  names = header.map(name => name.trim().lower_ascii())
+  names = header.map(name => unicode.trim(name).lower_ascii())
   Columns {
     element: find_column(names, "element", line),
     amplitude: find_column(names, "amplitude", line),
@@ -53,9 +54,9 @@ spec fn has_row(calibration: Calibration, cells: [Text], columns: Columns) -> Bo
   columns.element < cells.size
     and columns.amplitude < cells.size
     and columns.phase < cells.size
-    and calibration.get(cells[columns.element].trim()) is some(reading)
-    and Number.read(cells[columns.amplitude].trim()) == reading.amplitude
-    and Number.read(cells[columns.phase].trim()) == reading.phase
+    and calibration.get(unicode.trim(cells[columns.element])) is some(reading)
+    and Number.read(unicode.trim(cells[columns.amplitude])) == reading.amplitude
+    and Number.read(unicode.trim(cells[columns.phase])) == reading.phase
 }
 
 fn add_row(edit calibration: Calibration, cells: [Text], columns: Columns) {
@@ -65,13 +66,13 @@ fn add_row(edit calibration: Calibration, cells: [Text], columns: Columns) {
 
   claim every element, reading in old calibration { calibration.get(element) == reading }
 
-  element = cells[columns.element].trim()
-  if element.is_empty() { fail Problem.blank_element }
+  element = unicode.trim(cells[columns.element])
+  if element.is_blank() { fail Problem.blank_element }
   if calibration.has(element) { fail Problem.repeated_element }
 
-  number = Number.read(cells[columns.amplitude].trim()) else fail Problem.bad_amplitude
+  number = Number.read(unicode.trim(cells[columns.amplitude])) else fail Problem.bad_amplitude
   amplitude = Amplitude.of(number) else fail Problem.bad_amplitude
-  phase = Number.read(cells[columns.phase].trim()) else fail Problem.bad_phase
+  phase = Number.read(unicode.trim(cells[columns.phase])) else fail Problem.bad_phase
   calibration[element] = Reading { amplitude, phase }
 }
 
