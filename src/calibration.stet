@@ -101,6 +101,19 @@ spec fn has_added_rows(calibration: Calibration) -> Bool {
 }
 
 fn parse_strict(text: Str) -> Calibration {
+  // It reads the whole text, and can't step over a row.
+  claim before csv.reader(given, _) { given == text }
+  claim never uses csv.Reader.next except [next_filled_row]
+
+  // The first filled row is the header, and it says where every other row's values are.
+  claim before find_columns(header, _) {
+    next_filled_row.calls.size == 1
+      and last next_filled_row(read) returned true
+      and header == read.row
+  }
+
+  claim before add_row(_, _, used) { find_columns returned used }
+
   // Each filled row after the header becomes one element, and is still there at the end.
   claim before add_row(_, cells, _) {
     last next_filled_row(read) returned true and cells == read.row
@@ -130,5 +143,15 @@ fn parse_strict(text: Str) -> Calibration {
 }
 
 pub fn parse(text: Str) -> Calibration {
+  // The whole text is repaired and then parsed, and nothing is changed afterward.
+  claim before csv.repair(given, _, _) { given == text }
+  claim before parse_strict(strict) {
+    any csv.repair(_, _, _) returned repaired { strict == repaired }
+  }
+
+  claim if succeeds {
+    any parse_strict(_) returned parsed { identical(parsed, result) }
+  }
+
   parse_strict(csv.repair(text, ',', csv.Leniency { trim_around_quotes: true }))
 }
