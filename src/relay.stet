@@ -34,6 +34,10 @@ pub SmtpRelay is Relay {
 
     claim before smtp.Client.end_data(_, _) { smtp.Client.write_data returned true }
 
+    // A second try could give the engineers two copies.
+    claim smtp.Client.new.calls.size <= 1
+    claim never uses smtp.Client.start_next_message
+
     claim if result is :ended(:accepted) { was_taken_for_everyone() }
 
     // The password is never written to a connection that isn't encrypted.
