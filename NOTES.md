@@ -8,8 +8,24 @@
 - **Are amplitudes linear?** The spec takes their ratio, so they're read as linear and not as dB. A
   file with a negative amplitude is refused.
 - **Should one bad row stop the report?** Today it does. A repeated element, or a value that's blank
-  or NaN, refuses the whole file with its line number, and nothing is mailed. So whatever runs the
-  command each night has to watch its exit code.
+  or NaN, refuses the whole file with its line number, and nothing is mailed. So does a stray quote
+  or a byte that isn't UTF-8, even in a column that isn't used. Whatever runs the command each night
+  has to watch its exit code. The alternative is to mail the report with those rows marked.
+- **Can tonight's file be unfinished or stale?** It's taken as it is. If it's cut off in its last
+  number, 170 is read as 17. If it's last night's file, or the baseline itself, the report can say
+  that all is well. The command could require a final line break, and refuse a file that's too old.
+- **May a cell span lines?** Today it may, as in any CSV. So a lone " (a ditto mark) in the notes of
+  two rows makes one note of all that's between them. The second row and those between are then
+  marked missing, or left out with no warning if both files have the marks. Refusing line breaks in
+  cells would stop that, and would also refuse real notes of several lines.
+- **Is the CSV opened in Excel?** Names are written as they are, with no byte-order mark, which suits
+  scripts. But Excel reads 3-4 as a date and 007 as 7, and garbles accents. The alternative is a '
+  before such names, and the mark.
+- **Should a deferred mail be tried again?** Today it isn't. If the relay says "try later", or takes
+  only so many recipients at once, those engineers get nothing until the command is run again. That
+  archives a second report, and mails everyone else a second copy.
+- **Can an amplitude be as small as 1e-30?** Numbers are rounded to 30 places, so an element that
+  falls from 4e-31 to 0 is passed as ok. The alternative is to refuse an amplitude that small.
 
 ## Rules that must always hold
 1. A phase change is taken the short way around. It's above -180 and at most 180 degrees, and
