@@ -78,6 +78,8 @@ fn start_tls(connection: net.Conn, host: net.Host) {
 }
 
 fn open(relay: SmtpRelay, mail: smtp.Mail) -> Session {
+  claim if succeeds { result.client.is_consistent() }
+
   var message = ""
   mail.write(Clock.now(), "{uuid.v4(Random.bytes(16))}", edit message) catch e {
     fail error.other("{e}")
@@ -100,10 +102,13 @@ fn open(relay: SmtpRelay, mail: smtp.Mail) -> Session {
 }
 
 fn Session.run(edit self, relay: SmtpRelay) -> Outcome {
+  proved require @client.is_consistent()
   claim if succeeds and result is :accepted { was_taken_for_everyone() }
 
   var step = smtp.Step.need_input
   loop {
+    // The password's claim needs this, and takes a minute to find it otherwise.
+    invariant @client.is_consistent()
     invariant step is not :sent or was_taken_for_everyone()
     invariant step is :sent | :partly_sent | :failed(_) | :need_input or not @client.is_finished()
 
@@ -151,6 +156,7 @@ fn Session.flush(edit self) {
 fn Session.exchange(edit self) -> smtp.Step {
   claim if succeeds and result is :sent { was_taken_for_everyone() }
   claim if succeeds and result is :start_tls | :sign_in | :send_body { not @client.is_finished() }
+  claim if (old @client).is_consistent() { @client.is_consistent() }
 
   @flush()
   loop {
