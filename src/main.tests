@@ -298,6 +298,34 @@ test "says what's wrong with a file" with scenarios {
   })
 }
 
+fn run_on(baseline: Str, tonight: Str) -> CommandResult {
+  write_file("baseline.csv", baseline)
+  write_file("tonight.csv", tonight)
+  run_tool()
+}
+
+const two_elements = "element,amplitude,phase\nA1,1,10\nA2,1,20\n"
+const spans_lines = "a cell can't span lines (look for a lone \", such as a ditto mark)"
+
+test "ditto marks can't make an element vanish" with scenarios {
+  with_tool(() => {
+    start = "element,amplitude,phase,note\nA1,1,10,new cable\nA2,1,20,\"\n"
+    expect run_on("{start}A3,1,30,\"\nA4,1,40,\n", "{start}A3,0,130,\"\nA4,1,40,\n")
+      == failure(2, "baseline.csv: line 3: {spans_lines}")
+  })
+}
+
+test "a note may have quotes and commas, but only one line" with scenarios {
+  with_tool(() => {
+    two_lines = "element,amplitude,phase,note\r\nA1,1,10,\"new\r\ncable\"\r\nA2,1,20,\r\n"
+    expect run_on(two_elements, two_lines) == failure(2, "tonight.csv: line 2: {spans_lines}")
+
+    quoted = "element,amplitude,phase,note\n" + `A1,1,10,"6"" cable, new"` + "\n" + `A2,1,20,""""`
+    outcome = run_on(two_elements, quoted)
+    expect outcome.exit_code == 0 and outcome.stdout.contains(": 0 flagged, 0 missing, 2 ok\n")
+  })
+}
+
 fn expect_refusal(options: Str, message: Str) {
   outcome = run_tool(options)
   expect outcome.exit_code == 2 and outcome.stderr.contains(message)
