@@ -76,6 +76,10 @@ fn add_row(edit calibration: Calibration, cells: [Text], columns: Columns) {
   calibration[element] = Reading { amplitude, phase }
 }
 
+spec fn is_one_line(cells: [Text]) -> Bool {
+  every cell in cells { not cell.has('\n') and not cell.has('\r') }
+}
+
 // Moves to the next row that isn't blank. A spreadsheet saves a blank row as a line of commas.
 fn next_filled_row(edit reader: csv.Reader) -> Bool {
   // It skips exactly the blank rows, and only returns false at the end of the file.
@@ -86,6 +90,11 @@ fn next_filled_row(edit reader: csv.Reader) -> Bool {
   claim if succeeds { last csv.Reader.next returned result }
   claim if succeeds and result {
     any cell in reader.row { not cell.is_blank() }
+  }
+
+  // No row that it returns or skips can hide another line of the file in one of its cells.
+  claim if succeeds {
+    every csv.Reader.next(read) returned found { not found or is_one_line(read.row) }
   }
 
   while reader.next() {

@@ -71,3 +71,47 @@ test "an invisible name is no name" {
     problem: :blank_element,
   }
 }
+
+// What someone may type in a column of notes, and whether that's a whole cell.
+table Note     | text: Str      | is_whole: Bool {
+  blank        | ""             | true
+  plain        | "new cable"    | true
+  quoted       | `"new, spare"` | true
+  quoted_ditto | `""""`         | true
+  ditto        | `"`            | false
+  spaced_ditto | ` " `          | false
+  opening      | `"see`         | false
+  closing      | `6 ft 2"`      | false
+}
+
+fn refused_line(text: Str) -> Size? {
+  _ = parse(text) catch e {
+    return match e {
+      InvalidLine(invalid) => invalid.line
+      csv.ParseError(invalid) => invalid.line
+    }
+  }
+
+  none
+}
+
+test "each line is an element, or the file is refused at the first line that isn't" (
+  heading: Note,
+  notes: [Note],
+  is_note_first: Bool,
+  is_crlf: Bool,
+) {
+  names = List.filled_by(notes.size, index => "E{index}")
+  lines: List<Text> = ["element,amplitude,phase"] + names.map(name => "{name},1,0")
+  column: List<Note> = [heading] + notes
+  var text = ""
+  for at, note in column {
+    text.add(if is_note_first { "{note.text},{lines[at]}" } else { "{lines[at]},{note.text}" })
+    text.add(if is_crlf { "\r\n" } else { "\n" })
+  }
+
+  match column.find_where(note => not note.is_whole) {
+    some(at) => expect refused_line(text) == at + 1
+    none => expect parse(text).keys() == names
+  }
+}
