@@ -14,10 +14,6 @@
 - **Can tonight's file be unfinished or stale?** It's taken as it is. If it's cut off in its last
   number, 170 is read as 17. If it's last night's file, or the baseline itself, the report can say
   that all is well. The command could require a final line break, and refuse a file that's too old.
-- **May a cell span lines?** Today it may, as in any CSV. So a lone " (a ditto mark) in the notes of
-  two rows makes one note of all that's between them. The second row and those between are then
-  marked missing, or left out with no warning if both files have the marks. Refusing line breaks in
-  cells would stop that, and would also refuse real notes of several lines.
 - **Is the CSV opened in Excel?** Names are written as they are, with no byte-order mark, which suits
   scripts. But Excel reads 3-4 as a date and 007 as 7, and garbles accents. The alternative is a '
   before such names, and the mark.
@@ -31,8 +27,8 @@
 1. A phase change is taken the short way around. It's above -180 and at most 180 degrees, and
    differs from the raw difference by whole turns.
 2. An element is flagged exactly when its phase change or its amplitude ratio is past its limit.
-3. The CSV has exactly one row for every element in either file. One that's missing from a file is
-   marked missing, and isn't compared.
+3. Every element named in either file has exactly one row in the CSV, or else the run is refused.
+   One that's missing from a file is marked missing, and isn't compared.
 4. Nothing is mailed until the same CSV and summary are safe in the archive.
 5. A report in the archive is never overwritten.
 6. The command never says that the report was mailed unless the relay took it for every engineer.
@@ -45,6 +41,8 @@
 - The report is mailed every time, even if nothing has drifted. A failed mail isn't tried again.
 - Columns may come in any order and any case. Other columns, blank rows and spaces around a cell are
   ignored. Element names have to match exactly, case included.
+- A line break in a cell is an LF or a CR, even a CR on its own. The refusal names the line on which
+  the row starts. A quote that's never closed is refused as just that.
 - A file with only its header is valid, and every element is then missing from it.
 - A number may have an exponent from -999 to 999. It's rounded to 30 decimal places as it's read,
   and the comparison is exact from there.

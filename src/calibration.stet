@@ -9,6 +9,7 @@ pub type Calibration = Map<Text, Reading>
 
 pub table Problem  | message: Str {
   missing_column   | "the header has to name the columns element, amplitude and phase"
+  multiline_cell   | "a cell can't span lines (look for a lone \", such as a ditto mark)"
   blank_element    | "the element has no name"
   repeated_element | "this element is on an earlier line too"
   bad_amplitude    | "the amplitude must be a number that's 0 or more (linear, not dB)"
@@ -80,6 +81,25 @@ spec fn is_one_line(cells: [Text]) -> Bool {
   every cell in cells { not cell.has('\n') and not cell.has('\r') }
 }
 
+// Moves to the next row, which has to be one line. Otherwise two stray quotes would make one cell
+// of all the rows between them.
+fn next_row(edit reader: csv.Reader) -> Bool {
+  found = reader.next() catch e {
+    // If the row went wrong on a later line, the fault to mend is the quote that carried it there.
+    if e.line > reader.line {
+      fail InvalidLine { line: reader.line, problem: :multiline_cell }
+    }
+
+    fail e
+  }
+
+  if found and reader.row.any(cell => cell.has('\n') or cell.has('\r')) {
+    fail InvalidLine { line: reader.line, problem: :multiline_cell }
+  }
+
+  found
+}
+
 // Moves to the next row that isn't blank. A spreadsheet saves a blank row as a line of commas.
 fn next_filled_row(edit reader: csv.Reader) -> Bool {
   // It skips exactly the blank rows, and only returns false at the end of the file.
@@ -97,7 +117,7 @@ fn next_filled_row(edit reader: csv.Reader) -> Bool {
     every csv.Reader.next(read) returned found { not found or is_one_line(read.row) }
   }
 
-  while reader.next() {
+  while next_row(edit reader) {
     if not reader.row.all(cell => cell.is_blank()) { return true }
   }
 

@@ -72,6 +72,27 @@ test "an invisible name is no name" {
   }
 }
 
+test "a cell can't span lines, even in the header, an unused column or a blank row" {
+  line_break = each("\n", "\r\n", "\r")
+  expect parse("element,amplitude,\"phase{line_break}\"\n") fails InvalidLine {
+    line: 1,
+    problem: :multiline_cell,
+  }
+
+  start = "element,amplitude,phase,note\nA,1,0,\n\n"
+  (before, after) = each(("", ",1,0,"), ("B,", ",0,"), ("B,1,0,", ""), ("", ",,,"))
+  cell = "\"{line_break}\""
+  expect parse("{start}{before}{cell}{after}\n") fails InvalidLine {
+    line: 4,
+    problem: :multiline_cell,
+  }
+}
+
+test "a ditto mark is blamed, and not the quoted note that it runs into" {
+  text = "element,amplitude,phase,note\nA,1,0,\"\nB,1,0,\"new, spare\"\n"
+  expect parse(text) fails InvalidLine { line: 2, problem: :multiline_cell }
+}
+
 // What someone may type in a column of notes, and whether that's a whole cell.
 table Note     | text: Str      | is_whole: Bool {
   blank        | ""             | true
