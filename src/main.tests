@@ -326,6 +326,51 @@ test "a note may have quotes and commas, but only one line" with scenarios {
   })
 }
 
+fn archived_rows() -> List<Text> {
+  text = read_file("reports/{first_run}/comparison.csv") else panic("the report is archived")
+  text.lines()[1..].map(line => "{line}")
+}
+
+test "one NaN doesn't stop the report" with scenarios {
+  with_tool(() => {
+    outcome = run_on(two_elements, "element,amplitude,phase\nA1,NaN,NaN\nA2,1,60\n")
+    expect outcome.exit_code == 0 and outcome.stdout.contains(": 1 flagged, 1 missing, 0 ok\n")
+    expect outcome.stdout.contains("\nMissing:\nA1  no usable reading in tonight's file\n")
+    expect archived_rows() == [
+      "A1,missing,no usable reading in tonight's file,1,,,10,,",
+      "A2,flagged,phase,1,1,1,20,60,40",
+    ]
+  })
+}
+
+test "an element with no usable reading in either file still has its row" with scenarios {
+  with_tool(() => {
+    outcome = run_on(
+      "element,amplitude,phase\nA1,,\nA2,1,n/a\n",
+      "element,amplitude,phase\nA3,inf,5\nA2,0,\nA1,1,10\n",
+    )
+
+    expect outcome.exit_code == 0 and outcome.stdout.contains(": 0 flagged, 3 missing, 0 ok\n")
+    expect archived_rows() == [
+      "A1,missing,no usable reading in the baseline,,1,,,10,",
+      "A2,missing,no usable reading in the baseline and no usable reading in tonight's file,,,,,,",
+      "A3,missing,not in the baseline and no usable reading in tonight's file,,,,,,",
+    ]
+  })
+}
+
+test "an unusable reading doesn't excuse another mistake" with scenarios {
+  with_tool(() => {
+    negative = "the amplitude must be a number that's 0 or more (linear, not dB)"
+    expect run_on(two_elements, "element,amplitude,phase\nA1,NaN,10\nA2,-3,NaN\n")
+      == failure(2, "tonight.csv: line 3: {negative}")
+    expect run_on(two_elements, "element,amplitude,phase\nA1,NaN,NaN\nA2,1,20\nA1,1,10\n")
+      == failure(2, "tonight.csv: line 4: this element is on an earlier line too")
+    expect run_on("element,amplitude,phase\nA1,1,10\n", "element,amplitude,phase\nA1,,\n,NaN,NaN\n")
+      == failure(2, "tonight.csv: line 3: the element has no name")
+  })
+}
+
 fn expect_refusal(options: Str, message: Str) {
   outcome = run_tool(options)
   expect outcome.exit_code == 2 and outcome.stderr.contains(message)
