@@ -72,11 +72,31 @@ data Sample { amplitude: SmallAmplitude, phase: SmallPhase, turns: i8 }
 type SmallAmplitude = Int where 0 <= it <= 6
 type SmallPhase = Int where -6 <= it <= 6
 
-fn file_of(samples: [Sample?]) -> Text {
+// What a dead element may give in place of one or both of its numbers.
+type Damage = amplitude(Junk) | phase(Junk) | both(Junk, Junk)
+
+table Junk       | text: Str {
+  blank          | ""
+  space          | " "
+  nan            | "NaN"
+  infinity       | "inf"
+  minus_infinity | "-inf"
+  not_available  | "n/a"
+  huge_exponent  | "1e1000"
+  decimal_comma  | `"1,5"`
+}
+
+fn file_of(samples: [Sample?], damages: [Damage?] = []) -> Text {
   var text = "element,amplitude,phase\n"
   for index, sample in samples {
     Sample { amplitude, phase, turns } = sample else continue
-    text.add("E{index},{amplitude},{phase + 360 * Int(turns)}\n")
+    degrees = phase + 360 * Int(turns)
+    text.add(match damages.get(index) {
+      some(some(:amplitude(junk))) => "E{index},{junk.text},{degrees}\n"
+      some(some(:phase(junk))) => "E{index},{amplitude},{junk.text}\n"
+      some(some(:both(first, second))) => "E{index},{first.text},{second.text}\n"
+      else => "E{index},{amplitude},{degrees}\n"
+    })
   }
 
   text
@@ -130,6 +150,50 @@ test "the CSV follows the spec, and the subject and summary agree with it" (elem
   expect ok_count == elements.count(element => expected_status(element) == "ok")
   expect report.subject.ends_with(": {flagged.size} flagged, {missing.size} missing, {ok_count} ok")
   expect report.summary.starts_with("{report.subject}\n")
+  expect_lists_agree(report)
+}
+
+data DamagedElement { intact: Element, baseline: Damage?, tonight: Damage? }
+
+// What becomes of the line that an element would have in the CSV if it were intact.
+fn expected_line(element: DamagedElement, intact_line: [Text]) -> List<Text> {
+  var line = copy intact_line, reasons = List<Text>()
+  files: [(Text, Sample?, Damage?, Size, Size)] = [
+    ("the baseline", element.intact.baseline, element.baseline, 3, 6),
+    ("tonight's file", element.intact.tonight, element.tonight, 4, 7),
+  ]
+
+  for (file, sample, damage, amplitude_column, phase_column) in files {
+    if sample is not none and damage is none { continue }
+    reasons.push(if sample is none { "not in {file}" } else { "no usable reading in {file}" })
+    line[1] = "missing"
+    line[2] = reasons.join(" and ")
+    for column in [amplitude_column, phase_column, 5, 8] { line[column] = "" }
+  }
+
+  line
+}
+
+test "an unusable reading makes its element missing, and changes nothing else" (
+  elements: [DamagedElement],
+) {
+  was = elements.map(element => element.intact.baseline)
+  now = elements.map(element => element.intact.tonight)
+  intact_lines = csv.rows(report_for(file_of(was), file_of(now)).csv, ',')
+  expected = intact_lines[1..].map(line => {
+    index = line[0].trim_prefix("E").to_int() else panic("a name has its element's index")
+    expected_line(elements[index], line)
+  })
+
+  report = report_for(
+    file_of(was, elements.map(element => element.baseline)),
+    file_of(now, elements.map(element => element.tonight)),
+  )
+
+  expect csv.rows(report.csv, ',')[1..] == expected
+  statuses: [Str] = ["flagged", "missing", "ok"]
+  counts = statuses.map(word => "{expected.count(line => line[1] == word)} {word}")
+  expect report.subject.ends_with(": {counts.join(", ")}")
   expect_lists_agree(report)
 }
 
