@@ -7,10 +7,6 @@
   phase change is judged by its size, whatever its sign.
 - **Are amplitudes linear?** The spec takes their ratio, so they're read as linear and not as dB. A
   file with a negative amplitude is refused.
-- **Should one bad row stop the report?** Today it does. A repeated element, or a value that's blank
-  or NaN, refuses the whole file with its line number, and nothing is mailed. So does a stray quote
-  or a byte that isn't UTF-8, even in a column that isn't used. Whatever runs the command each night
-  has to watch its exit code. The alternative is to mail the report with those rows marked.
 - **Can tonight's file be unfinished or stale?** It's taken as it is. If it's cut off in its last
   number, 170 is read as 17. If it's last night's file, or the baseline itself, the report can say
   that all is well. The command could require a final line break, and refuse a file that's too old.
@@ -34,6 +30,7 @@
 6. The command never says that the report was mailed unless the relay took it for every engineer.
 7. The relay's password is never printed, archived or sent unencrypted.
 8. The subject's counts and the summary's lists agree with the CSV.
+9. An unusable reading is never compared or called ok, and changes no other element's row.
 
 ## Other rules
 - A drift that's exactly at its limit isn't flagged. A missing element is counted apart from the
@@ -41,6 +38,9 @@
 - The report is mailed every time, even if nothing has drifted. A failed mail isn't tried again.
 - Columns may come in any order and any case. Other columns, blank rows and spaces around a cell are
   ignored. Element names have to match exactly, case included.
+- A repeated or blank name, or a negative amplitude, refuses the whole file, even on a row whose
+  reading is unusable. So does a row with the wrong number of cells, a stray quote or a byte that
+  isn't UTF-8. -inf isn't a number, so it's unusable and not negative.
 - A line break in a cell is an LF or a CR, even a CR on its own. The refusal names the line on which
   the row starts. A quote that's never closed is refused as just that.
 - A file with only its header is valid, and every element is then missing from it.

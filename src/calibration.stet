@@ -4,8 +4,12 @@ import unicode
 import ./drift { Amplitude, Reading }
 import ./number { Number }
 
-// Each element's reading, in the file's order.
-pub type Calibration = Map<Text, Reading>
+// A reading is unusable if its amplitude or its phase isn't a number, as a dead element's may not
+// be.
+pub type Entry = usable(Reading) | unusable
+
+// Each element's entry, in the file's order.
+pub type Calibration = Map<Text, Entry>
 
 pub table Problem  | message: Str {
   missing_column   | "the header has to name the columns element, amplitude and phase"
@@ -13,7 +17,6 @@ pub table Problem  | message: Str {
   blank_element    | "the element has no name"
   repeated_element | "this element is on an earlier line too"
   bad_amplitude    | "the amplitude must be a number that's 0 or more (linear, not dB)"
-  bad_phase        | "the phase must be a number of degrees"
 }
 
 pub data InvalidLine { line: Size, problem: Problem }
@@ -50,14 +53,35 @@ fn find_columns(header: [Text], line: Size) -> Columns {
   }
 }
 
-// Whether the calibration has this row's element, with the numbers that the row gives it.
+// Whether the entry has the numbers in these two cells, or is unusable because one has none.
+spec fn is_entry_for(entry: Entry, amplitude_cell: Str, phase_cell: Str) -> Bool {
+  amplitude = Number.read(unicode.trim(amplitude_cell))
+  phase = Number.read(unicode.trim(phase_cell))
+  match entry {
+    :usable(reading) => amplitude == reading.amplitude and phase == reading.phase
+    :unusable => amplitude is none or phase is none
+  }
+}
+
+// Whether the calibration has this row's element, with the entry that the row gives it.
 spec fn has_row(calibration: Calibration, cells: [Text], columns: Columns) -> Bool {
   columns.element < cells.size
     and columns.amplitude < cells.size
     and columns.phase < cells.size
-    and calibration.get(unicode.trim(cells[columns.element])) is some(reading)
-    and Number.read(unicode.trim(cells[columns.amplitude])) == reading.amplitude
-    and Number.read(unicode.trim(cells[columns.phase])) == reading.phase
+    and calibration.get(unicode.trim(cells[columns.element])) is some(entry)
+    and is_entry_for(entry, cells[columns.amplitude], cells[columns.phase])
+}
+
+fn read_entry(amplitude_cell: Str, phase_cell: Str) -> Entry {
+  claim if succeeds { is_entry_for(result, amplitude_cell, phase_cell) }
+
+  // A negative amplitude is refused whatever the phase is, and nothing else is.
+  claim fails == (Number.read(unicode.trim(amplitude_cell)) is some(given) and given.value() < 0)
+
+  number = Number.read(unicode.trim(amplitude_cell)) else return :unusable
+  amplitude = Amplitude.of(number) else fail Problem.bad_amplitude
+  phase = Number.read(unicode.trim(phase_cell)) else return :unusable
+  :usable(Reading { amplitude, phase })
 }
 
 fn add_row(edit calibration: Calibration, cells: [Text], columns: Columns) {
@@ -65,16 +89,13 @@ fn add_row(edit calibration: Calibration, cells: [Text], columns: Columns) {
     has_row(calibration, cells, columns) and calibration.size == old calibration.size + 1
   }
 
-  claim every element, reading in old calibration { calibration.get(element) == reading }
+  claim every element, entry in old calibration { calibration.get(element) == entry }
 
   element = unicode.trim(cells[columns.element])
   if element.is_blank() { fail Problem.blank_element }
   if calibration.has(element) { fail Problem.repeated_element }
 
-  number = Number.read(unicode.trim(cells[columns.amplitude])) else fail Problem.bad_amplitude
-  amplitude = Amplitude.of(number) else fail Problem.bad_amplitude
-  phase = Number.read(unicode.trim(cells[columns.phase])) else fail Problem.bad_phase
-  calibration[element] = Reading { amplitude, phase }
+  calibration[element] = read_entry(cells[columns.amplitude], cells[columns.phase])
 }
 
 spec fn is_one_line(cells: [Text]) -> Bool {

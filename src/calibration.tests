@@ -2,16 +2,18 @@ import ./samples { reading }
 
 const header = "element,amplitude,phase\n"
 
+fn usable(amplitude: Str, phase: Str) -> Entry { :usable(reading(amplitude, phase)) }
+
 test "reads each element, in the file's order" {
   calibration = parse("{header}B,1.5,-170\nA,2e-3,400.25\n")
   expect calibration.keys() == ["B", "A"]
-  expect calibration.get("B") == reading("1.5", "-170")
-  expect calibration.get("A") == reading("0.002", "400.25")
+  expect calibration.get("B") == usable("1.5", "-170")
+  expect calibration.get("A") == usable("0.002", "400.25")
 }
 
 test "reads what a spreadsheet saves" {
   text = "\u{feff}Phase, Note, Element, Amplitude\r\n 10 ,\"new, spare\", A1 , 2\r\n,,,\r\n\r\n"
-  expect parse(text) == Map.of_pairs([("A1", reading("2", "10"))])
+  expect parse(text) == Map.of_pairs([("A1", usable("2", "10"))])
 }
 
 test "a file may have no elements" { expect parse(header).is_empty() }
@@ -31,16 +33,21 @@ test "a bad row is refused with its line" {
   start = "{header}A,1,0\n\n"
   expect parse("{start} ,1,0") fails InvalidLine { line: 4, problem: :blank_element }
   expect parse("{start}A ,1,0") fails InvalidLine { line: 4, problem: :repeated_element }
-  expect parse("{start}B,{each("-3", "", "NaN")},0") fails InvalidLine {
+  expect parse("{start}B,-3,{each("0", "", "NaN")}") fails InvalidLine {
     line: 4,
     problem: :bad_amplitude,
   }
 
-  expect parse("{start}B,1,{each("", "inf")}") fails InvalidLine { line: 4, problem: :bad_phase }
   expect parse("{start}B,{each("1", "1,5,0")}") fails csv.ParseError {
     line: 4,
     kind: :wrong_cell_count,
   }
+}
+
+test "a reading is unusable if either value isn't a number" {
+  junk = each("", " ", "NaN", "inf", "-inf", "n/a")
+  numbers = each("{junk},0", "1,{junk}", "{junk},{junk}")
+  expect parse("{header}A,{numbers}\n").get("A") == Entry.unusable
 }
 
 test "a blank row is ignored, whatever its width and wherever it is" {
@@ -49,11 +56,11 @@ test "a blank row is ignored, whatever its width and wherever it is" {
 }
 
 test "other columns are ignored, even if two have the same name" {
-  expect parse("note,element,amplitude,phase,Note\nx,A,1,0,y\n").get("A") == reading("1", "0")
+  expect parse("note,element,amplitude,phase,Note\nx,A,1,0,y\n").get("A") == usable("1", "0")
 }
 
 test "spaces around a quoted cell are ignored" {
-  expect parse(header + ` "A, spare" , "1" ,0`).get("A, spare") == reading("1", "0")
+  expect parse(header + ` "A, spare" , "1" ,0`).get("A, spare") == usable("1", "0")
 }
 
 test "any kind of space around a cell is ignored" {
@@ -62,7 +69,7 @@ test "any kind of space around a cell is ignored" {
 
   cells: [Str] = ["element", "amplitude", "phase", "A", "1", "0"]
   padded = cells.map(cell => "{space}{cell}{space}")
-  expect parse("{padded[..3].join(",")}\n{padded[3..].join(",")}").get("A") == reading("1", "0")
+  expect parse("{padded[..3].join(",")}\n{padded[3..].join(",")}").get("A") == usable("1", "0")
 }
 
 test "an invisible name is no name" {

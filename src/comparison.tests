@@ -5,8 +5,8 @@ test "each element of either file gets one row" {
   added = reading("2", "20")
   was = reading("1", "358")
   now = reading("1", "4")
-  baseline: Calibration = Map.of_pairs([("lost", lost), ("kept", was)])
-  tonight: Calibration = Map.of_pairs([("added", added), ("kept", now)])
+  baseline: Calibration = Map.of_pairs([("lost", Entry.usable(lost)), ("kept", :usable(was))])
+  tonight: Calibration = Map.of_pairs([("added", Entry.usable(added)), ("kept", :usable(now))])
 
   turned = Drift {
     phase_change: number("6"),
@@ -15,9 +15,9 @@ test "each element of either file gets one row" {
   }
 
   expect compare(baseline, tonight, usual_limits()) == [
-    Row { element: "lost", finding: :missing_tonight(lost) },
+    Row { element: "lost", finding: :missing_tonight(lost, :absent) },
     Row { element: "kept", finding: :compared(was, now, turned) },
-    Row { element: "added", finding: :missing_from_baseline(added) },
+    Row { element: "added", finding: :missing_from_baseline(:absent, added) },
   ]
 }
 

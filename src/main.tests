@@ -286,8 +286,8 @@ test "whatever fails, the password isn't printed or archived" with scenarios {
 
 test "says what's wrong with a file" with scenarios {
   with_tool(() => {
-    write_file("tonight.csv", "element,amplitude,phase\nA1,1,north\n")
-    expect run_tool() == failure(2, "tonight.csv: line 2: the phase must be a number of degrees")
+    write_file("tonight.csv", "element,amplitude,phase\nA1,1,0\n,1,0\n")
+    expect run_tool() == failure(2, "tonight.csv: line 3: the element has no name")
 
     write_file("tonight.csv", "element,amplitude,phase\nA1,1\n")
     expect run_tool()

@@ -59,7 +59,11 @@ pub Number is Shown, FromText {
   fn read(text: Str) -> Number? { parse(text) }
 }
 
-pub fn Number.is_negative(self) -> Bool { @units.negative }
+pub fn Number.is_negative(self) -> Bool {
+  claim result == (@value() < 0)
+
+  @units.sign() < 0
+}
 
 pub fn Number.whole(count: Int) -> Number {
   claim result.value() == count * one.value()

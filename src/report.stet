@@ -3,7 +3,7 @@ import csv
 import system
 import time
 import unicode
-import ./comparison { Finding, Row }
+import ./comparison { Finding, Gap, Row }
 import ./drift { Limits, Reading }
 
 // The ratio is only rounded to show it. Flagging goes by the amplitudes themselves.
@@ -33,8 +33,17 @@ spec fn reason_words(finding: Finding) -> Text {
       (false, true) => "amplitude"
       (false, false) => ""
     }
-    :missing_tonight(_) => "not in tonight's file"
-    :missing_from_baseline(_) => "not in the baseline"
+    :missing_tonight(_, :absent) => "not in tonight's file"
+    :missing_tonight(_, :unusable) => "no usable reading in tonight's file"
+    :missing_from_baseline(:absent, _) => "not in the baseline"
+    :missing_from_baseline(:unusable, _) => "no usable reading in the baseline"
+    :missing_from_both(:absent, :absent) => "not in the baseline and not in tonight's file"
+    :missing_from_both(:absent, :unusable) =>
+      "not in the baseline and no usable reading in tonight's file"
+    :missing_from_both(:unusable, :absent) =>
+      "no usable reading in the baseline and not in tonight's file"
+    :missing_from_both(:unusable, :unusable) =>
+      "no usable reading in the baseline and no usable reading in tonight's file"
   }
 }
 
@@ -44,10 +53,11 @@ spec fn cell(row: Row, heading: Str) -> Text {
     ("element", _) => row.element
     ("status", _) => status_word(row.finding)
     ("reason", _) => reason_words(row.finding)
-    ("baseline_amplitude", :compared(was, _, _) | :missing_tonight(was)) => "{was.amplitude}"
-    ("baseline_phase", :compared(was, _, _) | :missing_tonight(was)) => "{was.phase}"
-    ("tonight_amplitude", :compared(_, now, _) | :missing_from_baseline(now)) => "{now.amplitude}"
-    ("tonight_phase", :compared(_, now, _) | :missing_from_baseline(now)) => "{now.phase}"
+    ("baseline_amplitude", :compared(was, _, _) | :missing_tonight(was, _)) => "{was.amplitude}"
+    ("baseline_phase", :compared(was, _, _) | :missing_tonight(was, _)) => "{was.phase}"
+    ("tonight_amplitude", :compared(_, now, _) | :missing_from_baseline(_, now)) =>
+      "{now.amplitude}"
+    ("tonight_phase", :compared(_, now, _) | :missing_from_baseline(_, now)) => "{now.phase}"
     ("phase_change", :compared(_, _, measured)) => "{measured.phase_change}"
     ("amplitude_ratio", :compared(was, now, _)) => ratio_cell(was, now)
     else => ""
@@ -97,7 +107,7 @@ type Status = ok | flagged | missing
 fn status(finding: Finding) -> Status {
   match finding {
     :compared(_, _, measured) => if measured.is_flagged() { :flagged } else { :ok }
-    :missing_tonight(_) | :missing_from_baseline(_) => :missing
+    :missing_tonight(_, _) | :missing_from_baseline(_, _) | :missing_from_both(_, _) => :missing
   }
 }
 
@@ -108,12 +118,21 @@ table limits_passed(is_phase_past: Bool, is_ratio_past: Bool) -> Str {
   true  | true  => "phase and amplitude"
 }
 
-fn reason(finding: Finding) -> Str {
+fn describe_gap(gap: Gap, file: Str) -> Text {
+  match gap {
+    :absent => "not in {file}"
+    :unusable => "no usable reading in {file}"
+  }
+}
+
+fn reason(finding: Finding) -> Text {
   match finding {
     :compared(_, _, measured) =>
       limits_passed(measured.is_phase_past_limit, measured.is_ratio_past_limit)
-    :missing_tonight(_) => "not in tonight's file"
-    :missing_from_baseline(_) => "not in the baseline"
+    :missing_tonight(_, gap) => describe_gap(gap, "tonight's file")
+    :missing_from_baseline(gap, _) => describe_gap(gap, "the baseline")
+    :missing_from_both(first, second) =>
+      "{describe_gap(first, "the baseline")} and {describe_gap(second, "tonight's file")}"
   }
 }
 
@@ -146,8 +165,9 @@ fn csv_cells(row: Row) -> List<Text> {
       "{now.phase}",
       "{measured.phase_change}",
     ]
-    :missing_tonight(was) => ["{was.amplitude}", "", "", "{was.phase}", "", ""]
-    :missing_from_baseline(now) => ["", "{now.amplitude}", "", "", "{now.phase}", ""]
+    :missing_tonight(was, _) => ["{was.amplitude}", "", "", "{was.phase}", "", ""]
+    :missing_from_baseline(_, now) => ["", "{now.amplitude}", "", "", "{now.phase}", ""]
+    :missing_from_both(_, _) => ["", "", "", "", "", ""]
   }
 
   labels + numbers

@@ -12,7 +12,7 @@ test "the CSV shows every kind of row" {
 }
 
 fn lost(element: Str) -> Row {
-  Row { element, finding: :missing_tonight(reading("1", "-5")) }
+  Row { element, finding: :missing_tonight(reading("1", "-5"), :absent) }
 }
 
 test "a name can't run as a formula" { expect write_csv([lost("=A1")]).contains("'=A1") }
