@@ -226,11 +226,12 @@ fn describe_run(run: Run) -> Text {
 }
 
 // Lines up the columns of a list. A line with a very long cell stands alone, so the lines before
-// and after it are lined up separately.
+// and after it are lined up separately. The last cell is the reason, which is never padded, so its
+// length doesn't count.
 fn lay_out(lines: [List<Text>], alignments: [unicode.Align]) -> Text {
   var text = "", start = 0
   for at, line in lines {
-    if line.any(entry => entry.size > max_aligned_bytes) {
+    if line[..line.size - 1].any(entry => entry.size > max_aligned_bytes) {
       text.add(unicode.format_table(lines[start..at], alignments))
       text.add(unicode.format_table([line], alignments))
       start = at + 1

@@ -57,6 +57,15 @@ test "the lines around a very long name are still lined up" {
   expect lay_out(lines, []) == "A    1\nBCD  2\n{long}  3\nEF  4\nG   5\n"
 }
 
+test "the longest reason is lined up with the others" {
+  dead = Row { element: "B", finding: :missing_from_both(:unusable, :unusable) }
+  expect list_missing([lost("A10"), dead, lost("C")]).lines() == [
+    "A10  not in tonight's file",
+    "B    no usable reading in the baseline and no usable reading in tonight's file",
+    "C    not in tonight's file",
+  ]
+}
+
 // A crash can leave a block of zero bytes in a file. It joins the next name, and hides some rows.
 test "a block of zeros in tonight's file doesn't blow up the summary" {
   rows = List.filled_by(1000, index => "E{index},1,0\n").join("")
