@@ -156,6 +156,15 @@ test "one refused engineer is named, and the others get the report" with scenari
   })
 }
 
+test "a refused engineer is named even if the mail isn't confirmed" with scenarios {
+  with_tool(() => {
+    script = Script { recipients: [:accept, :no_such_user, :accept], message: :hang_up }
+    doubt = "may not have been mailed: the relay closed the connection"
+    refusal = "it certainly didn't go to bob@example.org (550 5.1.1 no such user)"
+    expect run_against(script).0 == mail_failure(5, "{doubt}; {refusal}")
+  })
+}
+
 test "a relay that accepts every engineer can still refuse the mail" with scenarios {
   with_tool(() => {
     script = Script { recipients: [:accept, :accept, :accept], message: :refuse }

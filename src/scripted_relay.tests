@@ -12,6 +12,7 @@ pub table Answer | reply: Str {
   greylist       | "450 try later"
   too_many       | "452 4.5.3 too many recipients"
   refuse         | "550 no"
+  no_such_user   | "550 5.1.1 no such user"
   shut_down      | "421 shutting down"
   garble         | "ok"
   hang_up        | ""
