@@ -235,6 +235,28 @@ test "says who has the report, however the relay answers the mail" with scenario
   })
 }
 
+test "whether or not the mail is confirmed, the same refusals are named" (
+  answers: [Answer; 3],
+  offers_pipelining: Bool,
+  is_garbled: Bool,
+) with scenarios {
+  with_tool(() => {
+    script = Script { recipients: answers, offers_pipelining }
+    (confirmed, delivered_to) = run_against(script)
+    (unconfirmed, _) =
+      run_against(Script { ..script, message: if is_garbled { :garble } else { :hang_up } })
+
+    if delivered_to.is_empty() {
+      expect unconfirmed.exit_code == 4
+      return
+    }
+
+    expect unconfirmed.exit_code == 5 and unconfirmed.stderr.contains("may not have been mailed")
+    expect unconfirmed.stderr.cut_text("; it certainly didn't go to ").1
+      == confirmed.stderr.cut_text("mailed to everyone but ").1
+  })
+}
+
 test "nothing is mailed if the relay doesn't accept the sender" with scenarios {
   with_tool(() => {
     expect_truthful(Script {

@@ -107,6 +107,23 @@ class ImpatientRelay(Relay):
         raise ConnectionAbortedError
 
 
+class UnconfirmingRelay(Relay):
+    """Takes the message, and then gives `last_words` if it has any, and hangs up."""
+
+    def __init__(self, security, refused, refusal, last_words):
+        self.last_words = last_words
+        super().__init__(security, refused, refusal)
+
+    def say(self, reply):
+        if self.mail is None:
+            return super().say(reply)
+        if self.last_words:
+            super().say(self.last_words)
+        self.lines.close()
+        self.connection.close()
+        raise ConnectionAbortedError
+
+
 def run(relay, options, exit_code, password=PASSWORD):
     command = (
         "baseline.csv tonight.csv --phase-limit 5 --ratio-limit 1.25 --archive reports"
@@ -204,6 +221,18 @@ def test_first_address_refused():
     done = run(relay, "--to bob@example.org", 5)
     assert "mailed to everyone but ann@example.org (550 no such user)" in done.stderr
     assert relay.recipients == ["bob@example.org"] and relay.mail is not None
+
+
+def test_refusal_before_an_unconfirmed_mail():
+    for last_words in [None, "ok", "299 perhaps"]:
+        for login, refusal, shown in [
+            ("", "550 5.1.1 no such user", "550 5.1.1 no such user"),
+            ("--user array", f"550 5.1.1 not for array:{PASSWORD}", "550 5.1.1"),
+        ]:
+            relay = UnconfirmingRelay("starttls", ["bob@example.org"], refusal, last_words)
+            done = run(relay, f"{login} --to bob@example.org", 5)
+            assert "may not have been mailed" in done.stderr and "ann@" not in done.stderr
+            assert done.stderr.endswith(f"didn't go to bob@example.org ({shown})\n"), done.stderr
 
 
 def test_every_address_refused():
@@ -307,6 +336,7 @@ test_encoded_password_is_not_echoed()
 test_no_wording_of_a_refusal_can_reveal_the_password()
 test_one_bad_address_does_not_stop_the_rest()
 test_first_address_refused()
+test_refusal_before_an_unconfirmed_mail()
 test_every_address_refused()
 test_large_array_against_exact_fractions()
 test_mail_refused_partway()
