@@ -57,7 +57,7 @@ pub fn deliver(report: Report, addresses: Addresses) -> Receipt {
 
   outcome: Outcome = match Relay.send(compose(report, addresses)) {
     :ended(ended) => ended
-    :timed_out | :canceled | :malformed => :unconfirmed("it was interrupted")
+    :timed_out | :canceled | :malformed => :unconfirmed("it was interrupted", none)
   }
 
   Receipt { archived_as, outcome }

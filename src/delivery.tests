@@ -45,5 +45,5 @@ test "a mail that only some engineers got is reported as that" {
 
 test "a send that's interrupted may have gone through" {
   Relay.send.answer_next(each(:timed_out, :canceled, :malformed))
-  expect deliver_sample().outcome is :unconfirmed(_)
+  expect deliver_sample().outcome is :unconfirmed(_, _)
 }

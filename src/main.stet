@@ -122,7 +122,9 @@ fn fail_unless_accepted(receipt: Receipt) {
     :accepted => return
     :not_sent(reason) => (:not_mailed, "wasn't mailed: {reason}")
     :partly_accepted(refused) => (:partly_mailed, "was mailed to everyone but {refused}")
-    :unconfirmed(reason) => (:partly_mailed, "may not have been mailed: {reason}")
+    :unconfirmed(reason, none) => (:partly_mailed, "may not have been mailed: {reason}")
+    :unconfirmed(reason, some(refused)) =>
+      (:partly_mailed, "may not have been mailed: {reason}; it certainly didn't go to {refused}")
   }
 
   fail Failure {

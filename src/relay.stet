@@ -11,8 +11,12 @@ import ./login { Login }
 // RFC 5321 (4.5.3.2) gives a relay this long for its slowest reply, to the end of the mail.
 const reply_timeout = 10m
 
-// How a mail fared. Each Text says why it wasn't accepted.
-pub type Outcome = accepted | partly_accepted(Text) | not_sent(Text) | unconfirmed(Text)
+// How a mail fared. `refused` lists the recipients that the relay refused, each with its reply.
+pub type Outcome =
+  | accepted
+  | partly_accepted(refused: Text)
+  | not_sent(reason: Text)
+  | unconfirmed(reason: Text, refused: Text?)
 
 pub port Relay {
   send(mail: smtp.Mail) within forever -> ended(Outcome)
@@ -44,7 +48,7 @@ pub SmtpRelay is Relay {
     claim before smtp.Client.sign_in(client, _, _, _) { is_guarding_password(client) }
 
     var session = open(self, mail) catch e { return :ended(:not_sent(e.operator_message())) }
-    :ended(session.run(self) catch e { session.outcome_of(e.operator_message()) })
+    :ended(session.run(self) catch e { session.outcome_of(e.operator_message(), self) })
   }
 }
 
@@ -196,9 +200,14 @@ fn Session.describe_refusals(self, relay: SmtpRelay) -> Text {
     .join(", ")
 }
 
+// The mail may have been delivered, but not to anyone whom the relay had refused.
+fn Session.unconfirmed(self, reason: Str, relay: SmtpRelay) -> Outcome {
+  :unconfirmed(reason, if @client.refusals.is_empty() { none } else { @describe_refusals(relay) })
+}
+
 // The outcome when the conversation broke off.
-fn Session.outcome_of(self, reason: Str) -> Outcome {
-  if @has_ended_message { :unconfirmed(reason) } else { :not_sent(reason) }
+fn Session.outcome_of(self, reason: Str, relay: SmtpRelay) -> Outcome {
+  if @has_ended_message { @unconfirmed(reason, relay) } else { :not_sent(reason) }
 }
 
 fn Session.outcome_of_failure(self, failure: smtp.Failure, relay: SmtpRelay) -> Outcome {
@@ -213,5 +222,5 @@ fn Session.outcome_of_failure(self, failure: smtp.Failure, relay: SmtpRelay) -> 
   }
 
   if @client.to_error(failure, @has_ended_message).had_no_effect() { return :not_sent(reason) }
-  :unconfirmed(reason)
+  @unconfirmed(reason, relay)
 }

@@ -48,9 +48,9 @@ test "a mail that the relay didn't take wasn't sent" with scenarios {
 test "a mail that the relay took and didn't answer may have been sent" with scenarios {
   with_relay(() => {
     set_peer("smtp", :drop)
-    expect send() == `unconfirmed("the relay closed the connection")`
+    expect send() == `unconfirmed("the relay closed the connection", none)`
     set_peer("smtp", :stall)
-    expect send() == `unconfirmed("the peer timed out")`
+    expect send() == `unconfirmed("the peer timed out", none)`
   })
 }
 
