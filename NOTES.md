@@ -1,28 +1,13 @@
 # Notes
 
 ## Open questions
-- **Does a fall in amplitude count as drift?** The spec flags a ratio that "exceeds its limit". Read
-  to the letter, an element that has died (ratio 0) would never be flagged. So the one limit works
-  in both directions: at 1.25, a ratio above 1.25 or below 1/1.25 is flagged. In the same way, a
-  phase change is judged by its size, whatever its sign.
-- **Are amplitudes linear?** The spec takes their ratio, so they're read as linear and not as dB. A
-  file with a negative amplitude is refused.
-- **Can tonight's file be unfinished or stale?** It's taken as it is. If it's cut off in its last
-  number, 170 is read as 17. If it's last night's file, or the baseline itself, the report can say
-  that all is well. The command could require a final line break, and refuse a file that's too old.
-- **Is the CSV opened in Excel?** Names are written as they are, with no byte-order mark, which suits
-  scripts. But Excel reads 3-4 as a date and 007 as 7, and garbles accents. The alternative is a '
-  before such names, and the mark.
-- **Should a deferred mail be tried again?** Today it isn't. If the relay says "try later", or takes
-  only so many recipients at once, those engineers get nothing until the command is run again. That
-  archives a second report, and mails everyone else a second copy.
-- **Can an amplitude be as small as 1e-30?** Numbers are rounded to 30 places, so an element that
-  falls from 4e-31 to 0 is passed as ok. The alternative is to refuse an amplitude that small.
+None.
 
 ## Rules that must always hold
 1. A phase change is taken the short way around. It's above -180 and at most 180 degrees, and
    differs from the raw difference by whole turns.
-2. An element is flagged exactly when its phase change or its amplitude ratio is past its limit.
+2. An element is flagged exactly when its phase change or its amplitude ratio is past its limit,
+   in either direction.
 3. Every element named in either file has exactly one row in the CSV, or else the run is refused.
    One that's missing from a file is marked missing, and isn't compared.
 4. Nothing is mailed until the same CSV and summary are safe in the archive.
@@ -35,7 +20,7 @@
 ## Other rules
 - A drift that's exactly at its limit isn't flagged. A missing element is counted apart from the
   flagged ones.
-- The report is mailed every time, even if nothing has drifted. A failed mail isn't tried again.
+- The report is mailed every time, even if nothing has drifted.
 - Columns may come in any order and any case. Other columns, blank rows and spaces around a cell are
   ignored. Element names have to match exactly, case included.
 - A repeated or blank name, or a negative amplitude, refuses the whole file, even on a row whose
@@ -44,8 +29,7 @@
 - A line break in a cell is an LF or a CR, even a CR on its own. The refusal names the line on which
   the row starts. A quote that's never closed is refused as just that.
 - A file with only its header is valid, and every element is then missing from it.
-- A number may have an exponent from -999 to 999. It's rounded to 30 decimal places as it's read,
-  and the comparison is exact from there.
+- A number may have an exponent from -999 to 999. With a larger one, the reading is unusable.
 - The ratio is tonight's amplitude over the baseline's. It's shown to 6 places, but flagging doesn't
   round it.
 - If the baseline's amplitude is 0, the ratio is left blank, and the amplitude is flagged unless
