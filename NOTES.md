@@ -1,7 +1,11 @@
 # Notes
 
 ## Open questions
-None.
+- Should a mailed report that's dated in the future count as the earlier one? The ticket goes by the
+  time in the folder's name, so it does. After one run with a clock that's far ahead, every night is
+  compared with that report until its `mailed` file is removed. The list's heading names it.
+- Should `--preview` with `--user` work without the password? The ticket says that bad input still
+  exits with 2, so it's refused as any other run is. Leaving out `--user` gives the same preview.
 
 ## Rules that must always hold
 1. A phase change is taken the short way around. It's above -180 and at most 180 degrees, and
@@ -16,6 +20,12 @@ None.
 7. The relay's password is never printed, archived or sent unencrypted.
 8. The subject's counts and the summary's lists agree with the CSV.
 9. An unusable reading is never compared or called ok, and changes no other element's row.
+10. A fault is only called known if the last report marked as mailed gave it the same status and
+    reason.
+11. No report is marked as mailed unless the relay took it for every engineer.
+12. Whatever earlier reports hold, they never change a status, shorten the Flagged or Missing list,
+    or stop tonight's report being archived and mailed.
+13. A preview writes nothing and sends nothing.
 
 ## Other rules
 - A drift that's exactly at its limit isn't flagged. A missing element is counted apart from the
@@ -47,3 +57,15 @@ None.
   could repeat the password.
 - The relay gets 10 minutes for each line of a reply, and 30 seconds to take each 64 KB of the mail.
 - A mail that's cut off before its end is sent counts as not mailed.
+- A folder only counts as a report if a run could have given it its name: a real date and time, and
+  then perhaps a number from 2 up, with no leading zero. Its `mailed` has to be a file.
+- If it can't be told whether a folder has `mailed`, that folder is the earlier report, and can't be
+  read. If the archive is there but can't be listed, the heading says that the archive can't be read.
+- An earlier CSV is damaged if it isn't a plain file of UTF-8, has another header, or doesn't end in
+  a line break. So is one with a row that has the wrong number of cells, a name that's blank,
+  repeated or of several lines, a status and reason that no run gives, or numbers that are absent
+  or aren't numbers. Its `change` column is ignored, and its ratios and statuses aren't worked out
+  again.
+- An earlier CSV that has lost whole rows can't be told from a shorter one, so their faults are new.
+- Readings are the same if their numbers are, in any order of rows. 1.10 is 1.1, but a phase of 370
+  isn't one of 10.
