@@ -7,6 +7,9 @@ import ./report { Report }
 pub port Archive {
   // `stored` means that both files would survive a power cut. It holds their folder's name.
   store(report: Report) keeps within forever -> stored(Text) | failed(Text)
+
+  // Records that the relay took the report in this folder for every engineer.
+  mark_mailed(name: Str) keeps within forever -> marked | failed(Text)
 }
 
 pub data ArchiveFolder { path: Path }
@@ -18,6 +21,13 @@ pub ArchiveFolder is Archive {
     claim if result is :stored(name) { save returned name }
 
     :stored(save(@path, report) catch e { return :failed(e.unquoted()) })
+  }
+
+  fn mark_mailed(self, name: Str) -> Archive.mark_mailed {
+    claim before save_mark(folder, marked) { identical(folder, @path) and marked == name }
+
+    save_mark(@path, name) catch e { return :failed(e.unquoted()) }
+    :marked
   }
 }
 
@@ -45,6 +55,7 @@ fn make_run_folder(archive: Path, at: Moment) -> Text {
 fn folder_path(archive: Path, name: Str) -> Path { "{archive}/{name}" }
 fn csv_path(archive: Path, name: Str) -> Path { "{archive}/{name}/comparison.csv" }
 fn summary_path(archive: Path, name: Str) -> Path { "{archive}/{name}/summary.txt" }
+fn mark_path(archive: Path, name: Str) -> Path { "{archive}/{name}/mailed" }
 
 spec fn was_made(folder: Path) -> Bool {
   any file_details.make_folder(made, _, is_durable) returned _ {
@@ -65,6 +76,13 @@ fn save(archive: Path, report: Report) -> Text {
       and was_saved(summary_path(archive, result), report.summary)
   }
 
+  // It writes no other file, so it can't mark a report as mailed.
+  claim before io.save_new(path, _, _) {
+    any make_run_folder(_, _) returned name {
+      identical(path, csv_path(archive, name)) or identical(path, summary_path(archive, name))
+    }
+  }
+
   // Only a call that can't replace a file is used to write one.
   claim never uses files except [io.make_folders, file_details.make_folder, io.save_new]
 
@@ -73,4 +91,12 @@ fn save(archive: Path, report: Report) -> Text {
   io.save_new("{archive}/{name}/comparison.csv", report.csv)
   io.save_new("{archive}/{name}/summary.txt", report.summary)
   name
+}
+
+fn save_mark(archive: Path, name: Str) {
+  claim if succeeds { was_saved(mark_path(archive, name), "") }
+  claim before io.save_new(path, _, _) { identical(path, mark_path(archive, name)) }
+  claim never uses files except [io.save_new]
+
+  io.save_new("{archive}/{name}/mailed", "")
 }

@@ -1,4 +1,4 @@
-// Archives a report, and only then mails it.
+// Archives a report, and only then mails it. If every engineer gets it, it's marked as mailed.
 import smtp
 import time
 import ./archive { Archive }
@@ -7,8 +7,9 @@ import ./report { Report }
 
 pub data Addresses { from: smtp.Address, to: List<smtp.Address> }
 
-// A report that's in the archive under this name, and how its mail fared.
-pub data Receipt { archived_as: Text, outcome: Outcome }
+// A report that's in the archive under this name, and how its mail fared. `mark_problem` says why
+// one that every engineer got couldn't be marked as mailed.
+pub data Receipt { archived_as: Text, outcome: Outcome, mark_problem: Text? = none }
 
 pub data NotArchived { reason: Text }
 
@@ -25,6 +26,15 @@ fn compose(report: Report, addresses: Addresses) -> smtp.Mail {
     subject: report.subject,
     text: report.summary,
     attachments: [attachment],
+  }
+}
+
+// Returns what went wrong, if anything did.
+fn mark_mailed(name: Str) -> Text? {
+  match Archive.mark_mailed(name) {
+    :marked => none
+    :failed(reason) => reason
+    :timed_out | :canceled | :malformed => "it was interrupted"
   }
 }
 
@@ -49,6 +59,16 @@ pub fn deliver(report: Report, addresses: Addresses) -> Receipt {
   claim if succeeds { Relay.send called }
   claim if succeeds and result.outcome is :accepted { Relay.send returned :ended(:accepted) }
 
+  // Only this report is marked, and only once it's accepted. A mark that fails is reported.
+  claim before Archive.mark_mailed(name) {
+    Relay.send returned :ended(:accepted)
+      and any Archive.store(_) returned :stored(stored_as) { stored_as == name }
+  }
+
+  claim if succeeds and result.outcome is :accepted {
+    (result.mark_problem is none) == (Archive.mark_mailed returned :marked)
+  }
+
   archived_as = match Archive.store(report) {
     :stored(name) => name
     :failed(reason) => fail NotArchived { reason }
@@ -60,5 +80,6 @@ pub fn deliver(report: Report, addresses: Addresses) -> Receipt {
     :timed_out | :canceled | :malformed => :unconfirmed("it was interrupted", none)
   }
 
-  Receipt { archived_as, outcome }
+  mark_problem = if outcome is :accepted { mark_mailed(archived_as) } else { none }
+  Receipt { archived_as, outcome, mark_problem }
 }

@@ -4,6 +4,7 @@ type FakeArchive {}
 
 FakeArchive is Archive {
   fn store(self, _report: Report) -> Archive.store { :stored("tonight") }
+  fn mark_mailed(self, _name: Str) -> Archive.mark_mailed { :marked }
 }
 
 type FakeRelay {}
@@ -46,4 +47,22 @@ test "a mail that only some engineers got is reported as that" {
 test "a send that's interrupted may have gone through" {
   Relay.send.answer_next(each(:timed_out, :canceled, :malformed))
   expect deliver_sample().outcome is :unconfirmed(_, _)
+}
+
+test "a report is marked once the relay has accepted it" {
+  _ = deliver_sample()
+  expect Archive.mark_mailed("tonight") called
+  expect before Archive.mark_mailed(_) { Relay.send returned :ended(:accepted) }
+}
+
+test "a report is marked after no other outcome" (outcome: Outcome) {
+  Relay.send.answer_next(:ended(outcome))
+  _ = deliver_sample()
+  expect (Archive.mark_mailed called) == (outcome is :accepted)
+}
+
+test "a mark that fails doesn't undo the mail" {
+  Archive.mark_mailed.answer_next(each(:failed("it's full"), :timed_out, :canceled, :malformed))
+  receipt = deliver_sample()
+  expect receipt.outcome is :accepted and receipt.mark_problem is not none
 }

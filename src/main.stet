@@ -16,10 +16,15 @@ import ./report { Report }
 
 // There's no other way to send mail or to write a file, so these functions' claims cover every run.
 claim never uses Relay except [delivery.deliver]
-claim never uses files except [files.read, archive.save]
+claim never uses files except [files.read, archive.save, archive.save_mark]
 
 // The real archive has saved the report before the relay is even called.
 claim before net.connect(_, _) { archive.save returned _ }
+
+// A report is only marked once it's saved, and the relay has taken it for every engineer.
+claim before archive.save_mark(_, name) {
+  archive.save returned name and relay.was_taken_for_everyone()
+}
 
 // An email address on the command line.
 data Email { address: smtp.Address }
@@ -169,6 +174,9 @@ fn run(options: Options) {
     }
 
     fail_unless_accepted(receipt)
+    if receipt.mark_problem is some(problem) {
+      io.print_error("drift-mailer: the report was mailed, but can't be marked as that: {problem}")
+    }
 
     // Printing comes last, so that a closed pipe can't stop the mail.
     recipients = addresses.to.size.with_noun("recipient", "recipients")

@@ -50,6 +50,21 @@ test "archives the report, and mails it to each engineer" with scenarios {
 
     scenarios.power_loss()
     expect_archived(first_run)
+    expect read_file("reports/{first_run}/mailed") == ""
+  })
+}
+
+test "a report that can't be marked as mailed is still a success" with scenarios {
+  with_tool(() => {
+    mark = "reports/{first_run}/mailed"
+    scenarios.main_host().edit_disk(disk => disk.denied.push(mark))
+    problem = "the report was mailed, but can't be marked as that: {mark}: access is denied"
+    expect run_tool() == CommandResult {
+      stdout: "{expected_summary}\nArchived as {first_run}. Mailed to 1 recipient.\n",
+      stderr: "drift-mailer: {problem}\n",
+    }
+
+    expect read_file(mark) is none
   })
 }
 
@@ -73,7 +88,10 @@ test "runs at the same time each keep their own report" with scenarios {
     outcomes = simulate(only: [], () => tasks.map_index(3, _ => run_tool()))
     names = Set.of(outcomes.map(outcome => archived_name(outcome)))
     expect names.size == 3
-    for name in names { expect_archived(name) }
+    for name in names {
+      expect_archived(name)
+      expect read_file("reports/{name}/mailed") == ""
+    }
   })
 }
 
@@ -205,6 +223,7 @@ test "a relay that takes longer than that is given up on" with scenarios {
 fn expect_truthful(script: Script) {
   (outcome, delivered_to) = run_against(script)
   left_out = engineers.filter(engineer => not delivered_to.has(engineer))
+  expect (read_file("reports/{first_run}/mailed") is not none) == left_out.is_empty()
   if left_out.is_empty() {
     expect outcome.exit_code == 0 and outcome.stdout.ends_with("Mailed to 3 recipients.\n")
     return
@@ -276,6 +295,7 @@ test "whatever fails, what was mailed is in the archive" with scenarios {
     mails = since.outgoing_calls("MAIL").size
     expect mails <= 1
     if outcome.exit_code == 0 { expect mails == 1 }
+    if read_file("reports/{first_run}/mailed") is not none { expect mails == 1 }
     if mails == 1 {
       expect scenarios.count_files_containing(expected_csv) == 1
       expect scenarios.count_files_containing("B1  not in the baseline\n") == 1

@@ -53,7 +53,7 @@ pub SmtpRelay is Relay {
 }
 
 // Whether the relay's own replies took the mail, and refused no recipient.
-spec fn was_taken_for_everyone() -> Bool {
+pub spec fn was_taken_for_everyone() -> Bool {
   any smtp.Client.read(client, _, _) returned :sent { client.refusals.is_empty() }
 }
 
