@@ -50,6 +50,7 @@ data Options {
   relay: settings.Peer,  // the SMTP relay
   security: Security = :starttls,  // how the connection to the relay is encrypted
   user: Text?,  // sign in to the relay with this name, and the password in SMTP_PASSWORD
+  preview: Bool,  // only print the summary, and don't archive or mail anything
 } where user is none or security is not :plain, "--user needs an encrypted connection"
 
 Options is cli.Cli {
@@ -62,7 +63,8 @@ Options is cli.Cli {
   to as "--to ADDRESS",
   relay as "--relay HOST:PORT",
   security as "--security",
-  user as "--user NAME"
+  user as "--user NAME",
+  preview as "--preview"
 }
 
 table Trouble   | exit_code: u8 {
@@ -117,6 +119,7 @@ fn make_report(options: Options) -> Report {
     baseline_name: options.baseline.text(),
     tonight_name: options.tonight.text(),
     limits,
+    is_preview: options.preview,
   })
 }
 
@@ -184,12 +187,27 @@ fn run(options: Options) {
   }
 }
 
+fn preview(options: Options) {
+  claim never uses files except [files.read]
+  claim never uses network
+
+  // A command line that a run would refuse is refused here too.
+  _ = read_login(options)
+  Console.print(make_report(options).summary.trim_suffix("\n"))
+}
+
 fn main() -> u8 {
-  // Unless it was asked for its help, it only exits with 0 after a run that succeeded.
-  claim result != 0 or cli.read failed _ or run returned _
+  // Unless it was asked for its help, it only exits with 0 after a run or a preview that succeeded.
+  claim result != 0 or cli.read failed _ or run returned _ or preview returned _
+
+  // --preview decides between the two, and a preview has no other way to write or to send.
+  claim before run(given) { cli.read<Options> returned given and not given.preview }
+  claim before preview(given) { cli.read<Options> returned given and given.preview }
+  claim never uses files except [files.read, run]
+  claim never uses network except [run]
 
   options = cli.read<Options>("drift-mailer") catch e { return cli.report(e) }
-  run(options) catch failure {
+  (if options.preview { preview(options) } else { run(options) }) catch failure {
     message = system.unquoted_line(failure.message)
     return io.report(failure.trouble.exit_code, "drift-mailer: {message}")
   }

@@ -437,3 +437,31 @@ test "refuses options that make no sense" with scenarios {
     expect_refusal("--user array --security plain", "--user needs an encrypted connection")
   })
 }
+
+// Returns every file on the disk with its contents, and every folder.
+fn disk_contents() -> (Map<Text, List<u8>>, Map<Text, Bool>) {
+  scenarios.main_host().edit_disk(disk => (disk.files, disk.folders))
+}
+
+test "a preview prints just the summary, and writes and sends nothing" with scenarios {
+  with_tool(() => {
+    if each(false, true) { expect run_tool().exit_code == 0 }
+    before = disk_contents()
+    since = checkpoint()
+    stdout = expected_summary
+      .replace("drift 2027-01-07", "drift preview")
+      .replace("Compared at:      2027-01-07 03:00 UTC\n", "")
+
+    expect run_tool("--preview") == CommandResult { stdout }
+    expect disk_contents() == before and since.outgoing_calls("MAIL").is_empty()
+  })
+}
+
+test "a preview still refuses bad input" with scenarios {
+  with_tool(() => {
+    expect_refusal("--preview --ratio-limit 0.9", "must be at least 1")
+    expect_refusal("--preview --user array", "--user needs a password in SMTP_PASSWORD")
+    write_file("tonight.csv", "element,amplitude,phase\n,1,0\n")
+    expect run_tool("--preview") == failure(2, "tonight.csv: line 2: the element has no name")
+  })
+}

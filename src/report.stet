@@ -12,8 +12,14 @@ const ratio_places = 6
 // A longer cell doesn't widen its column, or one damaged name would pad every line of a list.
 const max_aligned_bytes = 60
 
-// What was compared, and when.
-pub data Run { at: Moment, baseline_name: Text, tonight_name: Text, limits: Limits }
+// What was compared, and when. A preview doesn't show its time.
+pub data Run {
+  at: Moment,
+  baseline_name: Text,
+  tonight_name: Text,
+  limits: Limits,
+  is_preview: Bool = false,
+}
 
 pub data Report { at: Moment, subject: Text, summary: Text, csv: Text }
 
@@ -201,15 +207,19 @@ fn write_csv(rows: [Row]) -> Text {
 
 fn count(rows: [Row], wanted: Status) -> Int { rows.count(row => status(row.finding) == wanted) }
 
-fn subject(rows: [Row], at: Moment) -> Text {
+fn title(run: Run) -> Text {
+  if run.is_preview { "Calibration drift preview" } else { "Calibration drift {time.date(run.at)}" }
+}
+
+fn subject(rows: [Row], run: Run) -> Text {
   spec flagged = marked(rows, "flagged").size
   spec missing = marked(rows, "missing").size
   spec ok = marked(rows, "ok").size
-  claim result == "Calibration drift {time.date(at)}: {flagged} flagged, {missing} missing, {ok} ok"
+  claim result == "{title(run)}: {flagged} flagged, {missing} missing, {ok} ok"
   claim flagged + missing + ok == rows.size
 
   counts = "{count(rows, :flagged)} flagged, {count(rows, :missing)} missing, {count(rows, :ok)} ok"
-  "Calibration drift {time.date(at)}: {counts}"
+  "{title(run)}: {counts}"
 }
 
 fn describe_run(run: Run) -> Text {
@@ -222,7 +232,7 @@ fn describe_run(run: Run) -> Text {
     ["Phase limit:", "{phase} degrees either way"],
     ["Amplitude limit:", "a factor of {ratio} up or down"],
   ]
-  unicode.format_table(lines, [])
+  unicode.format_table(if run.is_preview { lines[1..] } else { lines }, [])
 }
 
 // Lines up the columns of a list. A line with a very long cell stands alone, so the lines before
@@ -282,7 +292,7 @@ fn list_missing(rows: [Row]) -> Text {
 
 pub fn write(rows: [Row], run: Run) -> Report {
   claim is_csv_of(result.csv, rows)
-  claim result.subject == subject(rows, run.at)
+  claim result.subject == subject(rows, run)
 
   // The summary starts with the subject, and has each list unless the CSV has nothing for it.
   claim result.summary
@@ -290,7 +300,7 @@ pub fn write(rows: [Row], run: Run) -> Report {
       + (if marked(rows, "flagged").is_empty() { "" } else { "\nFlagged:\n{list_flagged(rows)}" })
       + (if marked(rows, "missing").is_empty() { "" } else { "\nMissing:\n{list_missing(rows)}" })
 
-  headline = subject(rows, run.at)
+  headline = subject(rows, run)
   var summary = "{headline}\n\n{describe_run(run)}"
   if count(rows, :flagged) > 0 { summary.add("\nFlagged:\n{list_flagged(rows)}") }
   if count(rows, :missing) > 0 { summary.add("\nMissing:\n{list_missing(rows)}") }
