@@ -3,8 +3,9 @@ import csv
 import system
 import time
 import unicode
-import ./comparison { Finding, Gap, Row }
+import ./comparison { Row }
 import ./drift { Limits, Reading }
+import ./wording { Status, csv_header, reason, reason_words, status, status_word }
 
 // The ratio is only rounded to show it. Flagging goes by the amplitudes themselves.
 const ratio_places = 6
@@ -22,36 +23,6 @@ pub data Run {
 }
 
 pub data Report { at: Moment, subject: Text, summary: Text, csv: Text }
-
-spec fn status_word(finding: Finding) -> Text {
-  :compared(_, _, measured) = finding else return "missing"
-  if measured.is_phase_past_limit or measured.is_ratio_past_limit { "flagged" } else { "ok" }
-}
-
-spec fn reason_words(finding: Finding) -> Text {
-  match finding {
-    :compared(_, _, measured) => match (
-      measured.is_phase_past_limit,
-      measured.is_ratio_past_limit,
-    ) {
-      (true, true) => "phase and amplitude"
-      (true, false) => "phase"
-      (false, true) => "amplitude"
-      (false, false) => ""
-    }
-    :missing_tonight(_, :absent) => "not in tonight's file"
-    :missing_tonight(_, :unusable) => "no usable reading in tonight's file"
-    :missing_from_baseline(:absent, _) => "not in the baseline"
-    :missing_from_baseline(:unusable, _) => "no usable reading in the baseline"
-    :missing_from_both(:absent, :absent) => "not in the baseline and not in tonight's file"
-    :missing_from_both(:absent, :unusable) =>
-      "not in the baseline and no usable reading in tonight's file"
-    :missing_from_both(:unusable, :absent) =>
-      "no usable reading in the baseline and not in tonight's file"
-    :missing_from_both(:unusable, :unusable) =>
-      "no usable reading in the baseline and no usable reading in tonight's file"
-  }
-}
 
 // What the CSV has to say for a row under each heading. It's blank where there's nothing to say.
 spec fn cell(row: Row, heading: Str) -> Text {
@@ -108,40 +79,6 @@ spec fn flagged_line(row: Row) -> List<Text> {
 
 spec fn missing_line(row: Row) -> List<Text> { [cell(row, "element"), cell(row, "reason")] }
 
-type Status = ok | flagged | missing
-
-fn status(finding: Finding) -> Status {
-  match finding {
-    :compared(_, _, measured) => if measured.is_flagged() { :flagged } else { :ok }
-    :missing_tonight(_, _) | :missing_from_baseline(_, _) | :missing_from_both(_, _) => :missing
-  }
-}
-
-table limits_passed(is_phase_past: Bool, is_ratio_past: Bool) -> Str {
-  false | false => ""
-  true  | false => "phase"
-  false | true  => "amplitude"
-  true  | true  => "phase and amplitude"
-}
-
-fn describe_gap(gap: Gap, file: Str) -> Text {
-  match gap {
-    :absent => "not in {file}"
-    :unusable => "no usable reading in {file}"
-  }
-}
-
-fn reason(finding: Finding) -> Text {
-  match finding {
-    :compared(_, _, measured) =>
-      limits_passed(measured.is_phase_past_limit, measured.is_ratio_past_limit)
-    :missing_tonight(_, gap) => describe_gap(gap, "tonight's file")
-    :missing_from_baseline(gap, _) => describe_gap(gap, "the baseline")
-    :missing_from_both(first, second) =>
-      "{describe_gap(first, "the baseline")} and {describe_gap(second, "tonight's file")}"
-  }
-}
-
 // A baseline amplitude of 0 gives no ratio, so its cell is blank.
 fn ratio_cell(was: Reading, now: Reading) -> Text {
   claim result == match now.amplitude.divided_by(was.amplitude, 6) {
@@ -151,12 +88,6 @@ fn ratio_cell(was: Reading, now: Reading) -> Text {
 
   now.amplitude.divided_by(was.amplitude, ratio_places).map(ratio => "{ratio}") else ""
 }
-
-const csv_header: List<Text> = [
-  "element", "status", "reason",
-  "baseline_amplitude", "tonight_amplitude", "amplitude_ratio",
-  "baseline_phase", "tonight_phase", "phase_change",
-]
 
 fn csv_cells(row: Row) -> List<Text> {
   claim result == cells_for(row)
