@@ -11,6 +11,14 @@ pub type Finding =
   | missing_from_baseline(baseline: Gap, tonight: Reading)
   | missing_from_both(baseline: Gap, tonight: Gap)
 
+// Returns tonight's reading, if there's a usable one.
+pub fn Finding.tonight(self) -> Reading? {
+  match self {
+    :compared(_, now, _) | :missing_from_baseline(_, now) => now
+    :missing_tonight(_, _) | :missing_from_both(_, _) => none
+  }
+}
+
 pub data Row { element: Text, finding: Finding }
 
 spec fn is_reading(entry: Entry?, reading: Reading) -> Bool {
