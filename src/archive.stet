@@ -1,7 +1,11 @@
-// Keeps every run's CSV and summary, in a folder of its own.
+// Keeps every run's CSV and summary, in a folder of its own, and finds the last that was mailed.
 import file_details
 import io
+import runtime
+import system
+import tasks
 import time
+import ./earlier { Earlier, Verdicts }
 import ./report { Report }
 
 pub port Archive {
@@ -30,6 +34,8 @@ pub ArchiveFolder is Archive {
     :marked
   }
 }
+
+const timestamp_size = "2027-01-07T030000Z".size
 
 // Returns a name such as 2027-01-07T030000Z, which sorts by time.
 fn timestamp(at: Moment) -> Text {
@@ -99,4 +105,61 @@ fn save_mark(archive: Path, name: Str) {
   claim never uses files except [io.save_new]
 
   io.save_new("{archive}/{name}/mailed", "")
+}
+
+// Whether `make_run_folder` could have given a folder this name.
+fn is_run_name(name: Str) -> Bool {
+  if not name.is_ascii() or name.size < timestamp_size { return false }
+  (stamp, suffix) = (name[..timestamp_size], name[timestamp_size..])
+  at = time.parse("{stamp[..13]}:{stamp[13..15]}:{stamp[15..]}") else return false
+  if timestamp(at) != stamp { return false }
+
+  attempt = suffix.strip_prefix("-") else return suffix.is_empty()
+  attempt is not "" | "1"
+    and not attempt.starts_with("0")
+    and attempt.bytes.all(byte => byte.is_digit())
+}
+
+// Returns the runs' folders, oldest first. Of two numbers, the longer is the larger.
+fn list_runs(archive: Path) -> List<Text> {
+  names = io.list_names(archive) catch io.Error { reason: :missing | :not_folder, .. } { [] }
+  names
+    .filter(name => is_run_name(name))
+    .sorted_by(name => (name[..timestamp_size], name.size, name[..]))
+}
+
+fn is_file(path: Path) -> Bool { io.stat(path)?.kind is some(:file) }
+
+fn is_marked(archive: Path, name: Str) -> Bool { is_file(mark_path(archive, name)) }
+
+// Returns none if the CSV is absent or damaged. Nothing in it may stop tonight's report, so a pipe
+// isn't opened, and one that's too large for memory only ends its own task. A task can briefly use
+// three times its limit.
+fn read_verdicts(archive: Path, name: Str) -> Verdicts? {
+  path = csv_path(archive, name)
+  limits = tasks.Limits { memory: (runtime.read(:memory_limit) else system.no_limit) / 3 }
+  {
+    if not is_file(path) { return none }
+    tasks.isolated(limits, () => earlier.parse(io.read_text(path)))
+  } catch _ {
+    none
+  }
+}
+
+// Reads the latest report that's marked as mailed. It never falls back on an older one, which could
+// pass off a fault as known. `archive_name` is for when the archive itself can't be read.
+pub fn read_earlier(archive: Path, archive_name: Str) -> Earlier {
+  claim never fails
+  claim never uses files except [files.read]
+
+  names = list_runs(archive) catch _ { return Earlier { source: :unreadable(archive_name) } }
+  for name in reverse names {
+    is_mailed = is_marked(archive, name) catch _ { return Earlier { source: :unreadable(name) } }
+    if not is_mailed { continue }
+
+    verdicts = read_verdicts(archive, name) else return Earlier { source: :unreadable(name) }
+    return Earlier { source: :readable(name), verdicts }
+  }
+
+  Earlier { source: :no_report }
 }

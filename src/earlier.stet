@@ -10,6 +10,12 @@ pub data Verdict { status: Status, reason: Text, reading: Reading? }
 // Each element's verdict, in the CSV's order.
 pub type Verdicts = Map<Text, Verdict>
 
+// The folder of the last report that was mailed.
+pub type Source = no_report | readable(Text) | unreadable(Text)
+
+// There are only verdicts if the source is readable.
+pub data Earlier { source: Source, verdicts: Verdicts = Map() }
+
 data Damaged {}
 
 // Which of its two files a row has the numbers from.
