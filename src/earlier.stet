@@ -2,7 +2,7 @@
 import csv
 import ./drift { Amplitude, Reading }
 import ./number { Number }
-import ./wording { Status, csv_header }
+import ./wording { Status, change_heading, csv_header }
 
 // An element's status and reason as they were written, and its reading on that report's night.
 pub data Verdict { status: Status, reason: Text, reading: Reading? }
@@ -79,7 +79,7 @@ pub fn parse(text: Str) -> Verdicts {
 
   var reader = csv.reader(text, ',')
   if not reader.next() { fail Damaged {} }
-  if reader.row != csv_header and reader.row != csv_header + ["change"] { fail Damaged {} }
+  if reader.row != csv_header and reader.row != csv_header + [change_heading] { fail Damaged {} }
   width = reader.row.size
 
   var verdicts = Verdicts()

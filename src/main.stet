@@ -7,6 +7,7 @@ import smtp
 import system
 import ./archive { Archive, ArchiveFolder }
 import ./calibration { Calibration }
+import ./changes
 import ./comparison
 import ./delivery { Addresses, Receipt }
 import ./drift { Limits, PhaseLimit, RatioLimit }
@@ -50,6 +51,7 @@ data Options {
   relay: settings.Peer,  // the SMTP relay
   security: Security = :starttls,  // how the connection to the relay is encrypted
   user: Text?,  // sign in to the relay with this name, and the password in SMTP_PASSWORD
+  changes: Bool,  // also say what has changed since the last report that was mailed
   preview: Bool,  // only print the summary, and don't archive or mail anything
 } where user is none or security is not :plain, "--user needs an encrypted connection"
 
@@ -64,6 +66,7 @@ Options is cli.Cli {
   relay as "--relay HOST:PORT",
   security as "--security",
   user as "--user NAME",
+  changes as "--changes",
   preview as "--preview"
 }
 
@@ -104,7 +107,7 @@ fn make_report(options: Options) -> Report {
   }
 
   // The report is written from the whole comparison.
-  claim before report.write(given, _) {
+  claim before report.write(given, _, _) {
     any comparison.compare(_, _, _) returned all { given == all }
   }
 
@@ -114,13 +117,22 @@ fn make_report(options: Options) -> Report {
   tonight = read_calibration(options.tonight.path(), options.tonight.text())
   limits = Limits { phase: options.phase_limit, ratio: options.ratio_limit }
   rows = comparison.compare(baseline, tonight, limits)
-  report.write(rows, report.Run {
+  news = if options.changes {
+    last = archive.read_earlier(options.archive.path(), options.archive.text())
+    changes.since(last, rows, limits)
+  } else {
+    none
+  }
+
+  details = report.Run {
     at: Clock.now(),
     baseline_name: options.baseline.text(),
     tonight_name: options.tonight.text(),
     limits,
     is_preview: options.preview,
-  })
+  }
+
+  report.write(rows, details, news)
 }
 
 fn fail_unless_accepted(receipt: Receipt) {

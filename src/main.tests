@@ -1,4 +1,5 @@
 // These tests run the real main on a simulated machine.
+import csv
 import tasks
 import time
 import server/scenarios {
@@ -453,6 +454,7 @@ test "a preview prints just the summary, and writes and sends nothing" with scen
       .replace("Compared at:      2027-01-07 03:00 UTC\n", "")
 
     expect run_tool("--preview") == CommandResult { stdout }
+    expect run_tool("--preview --changes").exit_code == 0
     expect disk_contents() == before and since.outgoing_calls("MAIL").is_empty()
   })
 }
@@ -463,5 +465,83 @@ test "a preview still refuses bad input" with scenarios {
     expect_refusal("--preview --user array", "--user needs a password in SMTP_PASSWORD")
     write_file("tonight.csv", "element,amplitude,phase\n,1,0\n")
     expect run_tool("--preview") == failure(2, "tonight.csv: line 2: the element has no name")
+  })
+}
+
+const next_run = "2027-01-08T030000Z"
+
+// Runs the tool a day later, with this file as tonight's.
+fn run_next_night(tonight: Str, options: Str = "--changes") -> CommandResult {
+  scenarios.move_clock(24h)
+  write_file("tonight.csv", tonight)
+  run_tool(options)
+}
+
+test "the second night's mail says what has changed since the first" with scenarios {
+  with_tool(() => {
+    expect run_tool(each("", "--changes")).exit_code == 0
+    since = checkpoint()
+    outcome = run_next_night("element,amplitude,phase\nA1,1,9\nA2,1,-172\nA3,0.9,20\nA5,2,0\n")
+    subject =
+      "Calibration drift 2027-01-08: 3 flagged, 1 missing, 1 ok (1 new, 1 moved, 1 cleared, 1 gone)"
+
+    list = """
+      Changes since {first_run}:
+      A1  new      phase
+      A5  moved    phase and amplitude
+      A3  cleared  was: amplitude
+      B1  gone     was: not in the baseline
+      """
+
+    expect outcome.stdout.starts_with("{subject}\n")
+    expect outcome.stdout.contains("up or down\n\n{list}\n\nFlagged:\n")
+    [mail] = since.outgoing_calls("MAIL") else panic("there's one mail")
+    expect mail.header("subject") == subject
+
+    text = read_file("reports/{next_run}/comparison.csv") else panic("the report is archived")
+    expect csv.rows(text, ',').map(line => line[9])
+      == ["change", "new", "known", "cleared", "known", "moved"]
+  })
+}
+
+test "a fault that not everyone was told of is still new the next night" with scenarios {
+  with_tool(() => {
+    expect run_on(two_elements, two_elements).exit_code == 0
+    turned = "element,amplitude,phase\nA1,1,30\nA2,1,20\n"
+    outcome: relay.Outcome? =
+      each(none, :partly_accepted("bob"), :not_sent("no"), :unconfirmed("no", none))
+
+    if outcome is some(ended) { Relay.send.answer_next(:ended(ended)) }
+    _ = run_next_night(turned, if outcome is none { "--changes --preview" } else { "--changes" })
+    expect run_next_night(turned).stdout.contains("since {first_run}:\nA1  new  phase\n\n")
+    expect run_next_night(turned).stdout.contains(":\nNone.\nTonight's readings are the same")
+  })
+}
+
+test "whatever an earlier report holds, tonight's is mailed in full" (
+  kept_bytes: u8,
+  junk: List<u8>,
+) with scenarios {
+  with_tool(() => {
+    write_file("reports/2027-01-06T030000Z/mailed", "")
+    write_file("reports/2027-01-06T030000Z/comparison.csv", concat([
+      expected_csv[..Int(kept_bytes)],
+      junk,
+    ]))
+    outcome = run_tool("--changes")
+    lists = expected_summary.cut_text("up or down\n").1 else panic("the lists follow the limits")
+    expect outcome.exit_code == 0 and outcome.stdout.contains(": 3 flagged, 2 missing, 1 ok (")
+    expect outcome.stdout.ends_with("{lists}\nArchived as {first_run}. Mailed to 1 recipient.\n")
+  })
+}
+
+test "runs at the same time only compare with a report that's whole" with scenarios {
+  with_tool(() => {
+    outcomes = simulate(only: [], () => tasks.map_index(3, _ => run_tool("--changes")))
+    for outcome in outcomes {
+      expect outcome.exit_code == 0
+      expect outcome.stdout.contains("Changes (no earlier report):\nA2  new  phase\n")
+        or outcome.stdout.contains(":\nNone.\nTonight's readings are the same")
+    }
   })
 }

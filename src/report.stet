@@ -3,9 +3,11 @@ import csv
 import system
 import time
 import unicode
+import ./changes { Change, Changes, Note }
 import ./comparison { Row }
 import ./drift { Limits, Reading }
-import ./wording { Status, csv_header, reason, reason_words, status, status_word }
+import ./earlier { Source }
+import ./wording { Status, change_heading, csv_header, reason, reason_words, status, status_word }
 
 // The ratio is only rounded to show it. Flagging goes by the amplitudes themselves.
 const ratio_places = 6
@@ -53,13 +55,23 @@ spec fn cells_for(row: Row) -> List<Text> {
   csv_header.map(heading => cell(row, heading))
 }
 
+// With --changes, the header and each row's line have one more cell.
+spec fn header_for(news: Changes?) -> List<Text> {
+  if news is none { csv_header } else { csv_header + ["change"] }
+}
+
+spec fn line_for(rows: [Row], news: Changes?, at: Int) -> List<Text> {
+  given = news else return cells_for(rows[at])
+  cells_for(rows[at]) + [given.notes[at].change?.name else ""]
+}
+
 // Whether a CSV reader finds the header in `text`, and then just one line for each row, in order.
-pub spec fn is_csv_of(text: Str, rows: [Row]) -> Bool {
+pub spec fn is_csv_of(text: Str, rows: [Row], news: Changes?) -> Bool {
   lines = csv.table_of(text, ',')
   csv.is_table(text, ',', system.no_limit)
     and lines.size == rows.size + 1
-    and reads_as(lines[0], csv_header)
-    and every at, row in rows { reads_as(lines[at + 1], cells_for(row)) }
+    and reads_as(lines[0], header_for(news))
+    and every at in 0..rows.size { reads_as(lines[at + 1], line_for(rows, news, at)) }
 }
 
 // The rows that have this status in the CSV.
@@ -110,22 +122,25 @@ fn csv_cells(row: Row) -> List<Text> {
   labels + numbers
 }
 
-fn write_csv(rows: [Row]) -> Text {
-  claim is_csv_of(result, rows)
+fn write_csv(rows: [Row], news: Changes? = none) -> Text {
+  require if news is some(given) { given.notes.size >= rows.size }
+  claim is_csv_of(result, rows, news)
 
+  header = if news is none { csv_header } else { csv_header + [change_heading] }
   var writer = csv.Writer.for_people(',')
-  writer.write_row(csv_header)
-  spec var written: List<List<Text>> = [csv_header]
+  writer.write_row(header)
+  spec var written: List<List<Text>> = [header]
   proof csv.written_table_grows(writer.pending_text(), "", written, 0, writer)
   for at, row in rows {
     invariant writer.escapes_formulas() and writer.separator_byte() == ','
-    invariant written.size == at + 1 and written[0] == csv_header
-    invariant every i in 0..at { written[i + 1] == cells_for(rows[i]) }
+    invariant written.size == at + 1 and written[0] == header
+    invariant every i in 0..at { written[i + 1] == line_for(rows, news, i) }
     invariant csv.has_valid_row_sizes(written)
     invariant csv.is_written_table(writer.pending_text(), written, ',', true)
 
     spec before = writer.pending_text()
-    cells = csv_cells(row)
+    var cells = csv_cells(row)
+    if news is some(given) { cells.push(given.notes[at].change?.name else "") }
     writer.write_row(cells)
     spec written = written + [cells]
     proof csv.written_table_grows(writer.pending_text(), before, written, at + 1, writer)
@@ -151,6 +166,20 @@ fn subject(rows: [Row], run: Run) -> Text {
 
   counts = "{count(rows, :flagged)} flagged, {count(rows, :missing)} missing, {count(rows, :ok)} ok"
   "{title(run)}: {counts}"
+}
+
+// A known fault isn't news, so it's neither counted nor listed.
+const listed_changes: List<Change> = [:new, :changed, :moved, :cleared, :gone]
+
+// Returns the end of the subject, such as " (1 new, 2 cleared)".
+fn count_changes(notes: [Note]) -> Text {
+  var counts = List<Text>()
+  for change in listed_changes {
+    total = notes.count(note => note.change == change)
+    if total > 0 { counts.push("{total} {change.name}") }
+  }
+
+  if counts.is_empty() { " (no changes)" } else { " ({counts.join(", ")})" }
 }
 
 fn describe_run(run: Run) -> Text {
@@ -221,19 +250,58 @@ fn list_missing(rows: [Row]) -> Text {
   lay_out(lines, [])
 }
 
-pub fn write(rows: [Row], run: Run) -> Report {
-  claim is_csv_of(result.csv, rows)
-  claim result.subject == subject(rows, run)
+fn changes_heading(source: Source) -> Text {
+  match source {
+    :readable(folder) => "Changes since {folder}:"
+    :no_report => "Changes (no earlier report):"
+    :unreadable(folder) => "Changes ({folder} can't be read):"
+  }
+}
+
+fn change_lines(notes: [Note], change: Change) -> List<List<Text>> {
+  lead = if change is :cleared | :gone { "was: " } else { "" }
+  var lines = List<List<Text>>()
+  for note in notes {
+    if note.change == change {
+      lines.push([note.element, change.name, "{lead}{note.reason}"])
+    }
+  }
+
+  lines
+}
+
+fn list_changes(news: Changes) -> Text {
+  lines = listed_changes.flat_map(change => change_lines(news.notes, change))
+  list = if lines.is_empty() { "None.\n" } else { lay_out(lines, []) }
+  warning = if news.has_same_readings {
+    "Tonight's readings are the same as in that report.\n"
+  } else {
+    ""
+  }
+
+  "{changes_heading(news.source)}\n{list}{warning}"
+}
+
+// `news` is none without --changes.
+pub fn write(rows: [Row], run: Run, news: Changes? = none) -> Report {
+  require if news is some(given) { given.notes.size >= rows.size }
+  claim is_csv_of(result.csv, rows, news)
+  claim result.subject
+    == subject(rows, run) + (if news is some(given) { count_changes(given.notes) } else { "" })
 
   // The summary starts with the subject, and has each list unless the CSV has nothing for it.
   claim result.summary
     == "{result.subject}\n\n{describe_run(run)}"
+      + (if news is some(given) { "\n{list_changes(given)}" } else { "" })
       + (if marked(rows, "flagged").is_empty() { "" } else { "\nFlagged:\n{list_flagged(rows)}" })
       + (if marked(rows, "missing").is_empty() { "" } else { "\nMissing:\n{list_missing(rows)}" })
 
-  headline = subject(rows, run)
+  var headline = subject(rows, run)
+  if news is some(given) { headline.add(count_changes(given.notes)) }
+
   var summary = "{headline}\n\n{describe_run(run)}"
+  if news is some(given) { summary.add("\n{list_changes(given)}") }
   if count(rows, :flagged) > 0 { summary.add("\nFlagged:\n{list_flagged(rows)}") }
   if count(rows, :missing) > 0 { summary.add("\nMissing:\n{list_missing(rows)}") }
-  Report { at: run.at, subject: headline, summary, csv: write_csv(rows) }
+  Report { at: run.at, subject: headline, summary, csv: write_csv(rows, news) }
 }

@@ -70,3 +70,6 @@ pub const csv_header: List<Text> = [
   "baseline_amplitude", "tonight_amplitude", "amplitude_ratio",
   "baseline_phase", "tonight_phase", "phase_change",
 ]
+
+// With --changes, this heads one more column.
+pub const change_heading = "change"
