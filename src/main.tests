@@ -545,3 +545,246 @@ test "runs at the same time only compare with a report that's whole" with scenar
     }
   })
 }
+
+// The cases below came with the ticket for --changes and --preview.
+
+fn write_calibrations(baseline_rows: Str, tonight_rows: Str) {
+  write_file("baseline.csv", "element,amplitude,phase\n{baseline_rows}")
+  write_file("tonight.csv", "element,amplitude,phase\n{tonight_rows}")
+}
+
+fn write_report(folder: Str, rows: Str, more_headings: Str = "", is_mailed: Bool = true) {
+  header = expected_csv.lines()[0]
+  text = "{header}{more_headings}\n{rows}\n".replace("\n", "\r\n")
+  write_file("reports/{folder}/comparison.csv", text)
+  if is_mailed { write_file("reports/{folder}/mailed", "") }
+}
+
+fn expect_preview(counts: Str, lists: Str, options: Str = "--changes") {
+  stdout = """
+    Calibration drift preview: {counts}
+
+    Baseline:         baseline.csv
+    Tonight:          tonight.csv
+    Phase limit:      5 degrees either way
+    Amplitude limit:  a factor of 1.25 up or down
+
+    {lists}
+
+    """
+
+  expect run_tool("{options} --preview") == CommandResult { stdout }
+}
+
+test "each kind of change is counted and listed" with scenarios {
+  with_tool(() => {
+    write_calibrations(
+      "A1,1,10\nA2,1,20\nA3,1,30\nA4,1,40\nA5,1,50\nA6,1,60\nA7,1,70\nA8,1,80\n",
+      "A1,1,11\nA2,1,41\nA3,1,90\nA4,0.5,60\nA5,1,58\nA7,NaN,NaN\nA8,1,80\n",
+    )
+    rows = """
+      A1,flagged,phase,1,1,1,10,30,20
+      A2,flagged,phase,1,1,1,20,40,20
+      A3,flagged,phase,1,1,1,30,50,20
+      A4,flagged,phase,1,1,1,40,60,20
+      A5,ok,,1,1,1,50,50,0
+      A6,flagged,phase,1,1,1,60,70,10
+      A7,missing,no usable reading in tonight's file,1,,,70,,
+      A8,ok,,1,1,1,80,80,0
+      B1,missing,not in the baseline,,1,,,0,
+      """
+
+    write_report("2025-03-01T030000Z", rows)
+    lists = """
+      Changes since 2025-03-01T030000Z:
+      A5  new      phase
+      A4  changed  phase and amplitude
+      A6  changed  not in tonight's file
+      A3  moved    phase
+      A1  cleared  was: phase
+      B1  gone     was: not in the baseline
+
+      Flagged:
+      Element  Phase change  Amplitude ratio  Past its limit
+      A2                 21                1  phase
+      A3                 60                1  phase
+      A4                 20              0.5  phase and amplitude
+      A5                  8                1  phase
+
+      Missing:
+      A6  not in tonight's file
+      A7  no usable reading in tonight's file
+      """
+
+    counts = "4 flagged, 2 missing, 2 ok (1 new, 2 changed, 1 moved, 1 cleared, 1 gone)"
+    expect_preview(counts, lists)
+  })
+}
+
+test "a move goes by tonight's limits, and guarded names match exactly" with scenarios {
+  with_tool(() => {
+    write_calibrations(
+      "A1,1,0\nA2,1,0\nA3,1,0\nA4,1,0\nA5,1,0\nA6,1,0\n=B,1,0\n'=B,1,0\n",
+      "A1,1,-177\nA2,1,-176.9\nA3,0.4,0\nA4,0.39,0\nA5,0,0\nA6,1,3\n=B,1,20\n'=B,1,20\n",
+    )
+    rows = """
+      A1,flagged,phase,1,1,1,0,178,178,new
+      A2,flagged,phase,1,1,1,0,178,178,new
+      A3,flagged,amplitude,1,0.5,0.5,0,0,0,new
+      A4,flagged,amplitude,1,0.5,0.5,0,0,0,new
+      A5,flagged,amplitude,1,0,0,0,0,0,new
+      A6,flagged,phase,1,1,1,0,3,3,new
+      "'=B","flagged","phase","1","1","1","0","20","20","new"
+      "''=B","ok","","1","1","1","0","0","0",""
+      """
+
+    write_report("2025-03-01T030000Z", rows, more_headings: ",change")
+    lists = """
+      Changes since 2025-03-01T030000Z:
+      '=B  new      phase
+      A2   moved    phase
+      A4   moved    amplitude
+      A6   cleared  was: phase
+
+      Flagged:
+      Element  Phase change  Amplitude ratio  Past its limit
+      A1               -177                1  phase
+      A2             -176.9                1  phase
+      A3                  0              0.4  amplitude
+      A4                  0             0.39  amplitude
+      A5                  0                0  amplitude
+      =B                 20                1  phase
+      '=B                20                1  phase
+      """
+
+    counts = "7 flagged, 0 missing, 1 ok (1 new, 2 moved, 1 cleared)"
+    expect_preview(counts, lists)
+  })
+}
+
+test "the earlier report is the latest run's that's marked" with scenarios {
+  with_tool(() => {
+    write_calibrations("A1,1,10\nA2,1,20\nA3,1,30\n", "A1,1,31\nA2,1,40\nA3,1,30\n")
+    write_report(
+      "2025-02-28T030000Z-11",
+      "A1,ok,,1,1,1,10,10,0\nA2,ok,,1,1,1,20,20,0\nA3,ok,,1,1,1,30,30,0",
+    )
+    write_report(
+      "2025-03-01T030000Z-9",
+      "A1,ok,,1,1,1,10,10,0\nA2,ok,,1,1,1,20,20,0\nA3,flagged,phase,1,1,1,30,50,20",
+    )
+    write_report(
+      "2025-03-02T030000Z",
+      "A1,flagged,phase,1,1,1,10,30,20\nA2,flagged,phase,1,1,1,20,40,20\nA3,ok,,1,1,1,30,30,0",
+      is_mailed: false,
+    )
+    write_report(
+      "saved-copy",
+      "A1,flagged,phase,1,1,1,10,30,20\nA2,flagged,phase,1,1,1,20,40,20\nA3,ok,,1,1,1,30,30,0",
+    )
+    write_report(
+      "2025-03-01T030000Z-10",
+      "A1,flagged,phase,1,1,1,10,30,20\nA2,ok,,1,1,1,20,20,0\nA3,ok,,1,1,1,30,30,0",
+    )
+    lists = """
+      Changes since 2025-03-01T030000Z-10:
+      A2  new  phase
+
+      Flagged:
+      Element  Phase change  Amplitude ratio  Past its limit
+      A1                 21                1  phase
+      A2                 20                1  phase
+      """
+
+    counts = "2 flagged, 0 missing, 1 ok (1 new)"
+    expect_preview(counts, lists)
+  })
+}
+
+test "a stalled calibration doesn't pass for a quiet night" with scenarios {
+  with_tool(() => {
+    write_calibrations("A1,1,10\nA2,1,20\nA3,1,30\n", "A2,1.10,2e1\nA1,1,30\n")
+    write_report(
+      "2025-03-01T030000Z",
+      "A1,flagged,phase,1,1,1,10,30,20\nA2,ok,,1,1.1,1.1,20,20,0\nA3,missing,not in tonight's file,1,,,30,,",
+    )
+    lists = """
+      Changes since 2025-03-01T030000Z:
+      None.
+      Tonight's readings are the same as in that report.
+
+      Flagged:
+      Element  Phase change  Amplitude ratio  Past its limit
+      A1                 20                1  phase
+
+      Missing:
+      A3  not in tonight's file
+      """
+
+    counts = "1 flagged, 1 missing, 1 ok (no changes)"
+    expect_preview(counts, lists)
+  })
+}
+
+test "a damaged report has no rows, and no older one stands in" with scenarios {
+  with_tool(() => {
+    write_calibrations("A1,1,10\nA2,1,20\n", "A1,1,30\nA2,1,21\n")
+    write_report("2025-03-01T030000Z", "A1,flagged,phase,1,1,1,10,30,20\nA2,ok,,1,1,1,20,20,0")
+    write_file(
+      "reports/2025-03-02T030000Z/comparison.csv",
+      "{expected_csv.lines()[0]}\r\nA1,flagged,phase,1,1,1,10,30,20\r\nA2,ok",
+    )
+    write_file("reports/2025-03-02T030000Z/mailed", "")
+    lists = """
+      Changes (2025-03-02T030000Z can't be read):
+      A1  new  phase
+
+      Flagged:
+      Element  Phase change  Amplitude ratio  Past its limit
+      A1                 20                1  phase
+      """
+
+    counts = "1 flagged, 0 missing, 1 ok (1 new)"
+    expect_preview(counts, lists)
+
+    set_peer("smtp", :status(451))
+    problem = "wasn't mailed: the relay answered 451 as the scene has it"
+    expect run_tool("--changes") == mail_failure(4, problem)
+  })
+}
+
+test "with no earlier report, every fault is new" with scenarios {
+  with_tool(() => {
+    write_calibrations("A1,1,10\nA2,1,20\n", "A1,1,30\n")
+    lists = """
+      Changes (no earlier report):
+      A1  new  phase
+      A2  new  not in tonight's file
+
+      Flagged:
+      Element  Phase change  Amplitude ratio  Past its limit
+      A1                 20                1  phase
+
+      Missing:
+      A2  not in tonight's file
+      """
+
+    counts = "1 flagged, 1 missing, 0 ok (2 new)"
+    expect_preview(counts, lists)
+  })
+}
+
+test "without --changes, the earlier report isn't mentioned" with scenarios {
+  with_tool(() => {
+    write_calibrations("A1,1,10\nA2,1,20\n", "A1,1,30\nA2,1,21\n")
+    write_report("2025-03-01T030000Z", "A1,flagged,phase,1,1,1,10,30,20\nA2,ok,,1,1,1,20,20,0")
+    lists = """
+      Flagged:
+      Element  Phase change  Amplitude ratio  Past its limit
+      A1                 20                1  phase
+      """
+
+    counts = "1 flagged, 0 missing, 1 ok"
+    expect_preview(counts, lists, options: "")
+  })
+}
