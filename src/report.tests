@@ -23,16 +23,13 @@ test "any name fills just one cell of one row" (element: Text) {
   expect csv.unescape_formula(cells[0]) == element
 }
 
-fn report_for(baseline: Str, tonight: Str) -> Report {
+fn usual_run() -> Run {
   at = time.parse("2027-01-07T03:00:00Z") else panic("that's a time")
-  run = Run {
-    at,
-    baseline_name: "baseline.csv",
-    tonight_name: "tonight.csv",
-    limits: usual_limits(),
-  }
+  Run { at, baseline_name: "baseline.csv", tonight_name: "tonight.csv", limits: usual_limits() }
+}
 
-  write(rows_for(baseline, tonight), run)
+fn report_for(baseline: Str, tonight: Str) -> Report {
+  write(rows_for(baseline, tonight), usual_run())
 }
 
 fn summary_for(baseline: Str, tonight: Str) -> Text { report_for(baseline, tonight).summary }
@@ -221,4 +218,101 @@ test "a line of the summary isn't much longer than what it says" (elements: [Lis
   report = report_for(baseline, tonight)
   for line in report.summary.lines() { expect line.size <= single_spaced(line).size + 200 }
   expect_lists_agree(report)
+}
+
+// An element on two nights. Its baseline may differ between them too.
+data History { then: Element, now: Element }
+
+fn csv_lines(report: Report) -> List<List<Text>> { copy csv.rows(report.csv, ',')[1..] }
+
+// The ticket's rule, from the element's line in each night's CSV.
+fn expected_change(history: History, then: List<Text>?, now: List<Text>?) -> Str {
+  was_fault = then is some(line) and line[1] != "ok"
+  tonight = now else return if was_fault { "gone" } else { "" }
+  if tonight[1] == "ok" {
+    return if was_fault { "cleared" } else { "" }
+  }
+
+  if not was_fault { return "new" }
+
+  before = then else panic("it was a fault")
+  if before[1..3] != tonight[1..3] { return "changed" }
+  since_then = Element { baseline: history.then.tonight, tonight: history.now.tonight }
+  if tonight[1] == "flagged" and expected_status(since_then) == "flagged" {
+    "moved"
+  } else {
+    "known"
+  }
+}
+
+fn expect_changes_follow_model(histories: [History]) {
+  then = report_for(
+    file_of(histories.map(history => history.then.baseline)),
+    file_of(histories.map(history => history.then.tonight)),
+  )
+
+  baseline = file_of(histories.map(history => history.now.baseline))
+  tonight = file_of(histories.map(history => history.now.tonight))
+  plain = report_for(baseline, tonight)
+  rows = rows_for(baseline, tonight)
+  last = earlier.Earlier { source: :readable("then"), verdicts: earlier.parse(then.csv) }
+  report = write(rows, usual_run(), changes.since(last, rows, usual_limits()))
+
+  (then_lines, now_lines) = (csv_lines(then), csv_lines(plain))
+  var change_of = Map<Text, Text>()
+  for index, history in histories {
+    name = "E{index}"
+    before = then_lines.first_where(line => line[0] == name)
+    after = now_lines.first_where(line => line[0] == name)
+    change_of[name] = expected_change(history, before, after)
+  }
+
+  expect csv_lines(report) == now_lines.map(line => line + [change_of[line[0]]])
+
+  var counts = List<Text>(), listed = List<Text>()
+  for word in ["new", "changed", "moved", "cleared", "gone"] {
+    order = if word == "gone" { then_lines } else { now_lines }
+    group = order.filter(line => change_of[line[0]] == word)
+    if not group.is_empty() { counts.push("{group.size} {word}") }
+    for line in group {
+      if word is "cleared" | "gone" {
+        before = then_lines.first_where(other => other[0] == line[0]) else panic("it was a fault")
+        listed.push("{line[0]} {word} was: {before[2]}")
+      } else {
+        listed.push("{line[0]} {word} {line[2]}")
+      }
+    }
+  }
+
+  if listed.is_empty() { (counts, listed) = (["no changes"], ["None."]) }
+  if histories.all(history => history.then.tonight == history.now.tonight)
+      and histories.any(history => history.now.tonight is not none) {
+    listed.push("Tonight's readings are the same as in that report.")
+  }
+
+  expect report.subject == "{plain.subject} ({counts.join(", ")})"
+  expect report.summary.starts_with("{report.subject}\n")
+  expect section(report.summary, "Changes since then:") == listed
+  for title in ["Flagged:", "Missing:"] {
+    expect section(report.summary, title) == section(plain.summary, title)
+  }
+}
+
+test "the changes follow the ticket, and the rest of the report is as it was" (
+  histories: [History],
+) {
+  expect_changes_follow_model(histories)
+}
+
+test "so they do when the calibration has stalled" (histories: [History]) {
+  expect_changes_follow_model(histories.map(history => {
+    History { ..history, now: Element { ..history.now, tonight: history.then.tonight } }
+  }))
+}
+
+test "a very long name doesn't pad the other changes" {
+  long = "L".repeat(61)
+  notes = [long, "A", "BCD"].map(name => Note { element: name, change: :new, reason: "phase" })
+  expect list_changes(Changes { source: :no_report, notes, has_same_readings: false })
+    == "Changes (no earlier report):\n{long}  new  phase\nA    new  phase\nBCD  new  phase\n"
 }
