@@ -10,6 +10,7 @@ import os
 import pathlib
 import random
 import re
+import shutil
 import socket
 import ssl
 import string
@@ -319,6 +320,70 @@ def test_large_array_against_exact_fractions():
         assert row["status"] == ("flagged" if is_flagged else "ok"), row
 
 
+def only_report():
+    """Empties the archive, mails one report, and returns its folder."""
+    shutil.rmtree("reports")
+    run(Relay("starttls"), "", 0)
+    [folder] = pathlib.Path("reports").iterdir()
+    assert (folder / "mailed").read_bytes() == b""
+    return folder
+
+
+def test_no_earlier_csv_can_stop_the_mail():
+    def larger_than_memory(path):
+        with open(path, "wb") as sparse:
+            sparse.truncate(1 << 40)
+
+    for damage in [
+        os.mkfifo,
+        os.mkdir,
+        larger_than_memory,
+        lambda path: path.symlink_to("/dev/zero"),
+        lambda path: path.symlink_to(path.name),
+    ]:
+        folder = only_report()
+        os.mkdir(b"reports/\xff")
+        (folder / "comparison.csv").unlink()
+        damage(folder / "comparison.csv")
+        relay = Relay("starttls")
+        done = run(relay, "--changes", 0)
+        assert f"Changes ({folder.name} can't be read):\nA1  new  phase\n" in done.stdout
+        assert "A1,flagged,phase,1,1,1,355,8,13,new" in attached_csv(relay, done)
+
+
+def test_changes_in_a_large_array():
+    # An element's phase on each night, with a baseline of 0, and the change that this makes.
+    kinds = [
+        (0, 1, ""),
+        (0, 9, "new"),
+        (9, "NaN", "changed"),
+        (178, -176, "moved"),
+        (178, -177, "known"),
+        (9, 0, "cleared"),
+        (9, None, "gone"),
+    ]
+    elements = {f"=E{index}": kinds[index % len(kinds)] for index in range(49_000)}
+    for night in [0, 1]:
+        phases = {name: kind[night] for name, kind in elements.items() if kind[night] is not None}
+        write_calibration("baseline.csv", {name: (1, 0) for name in phases})
+        write_calibration("tonight.csv", {name: (1, phase) for name, phase in phases.items()})
+        if night == 0:
+            folder = only_report()
+
+    relay = Relay("starttls")
+    done = run(relay, "--changes", 0)
+    rows = csv.DictReader(io.StringIO(attached_csv(relay, done)))
+    assert [row["change"] for row in rows] == [elements[name][2] for name in phases]
+
+    order = ["new", "changed", "moved", "cleared", "gone"]
+    assert relay.mail["subject"].endswith(f" ({', '.join(f'7000 {word}' for word in order)})")
+    heading, *lines = done.stdout.split("\n\n")[2].splitlines()
+    assert heading == f"Changes since {folder.name}:"
+    assert [line.split()[:2] for line in lines] == [
+        [name, word] for word in order for name, kind in elements.items() if kind[2] == word
+    ]
+
+
 subprocess.run(
     "openssl req -x509 -newkey rsa:2048 -nodes -days 2 -keyout relay.key -out relay.pem"
     " -subj /CN=relay -addext subjectAltName=IP:127.0.0.1"
@@ -338,6 +403,8 @@ test_one_bad_address_does_not_stop_the_rest()
 test_first_address_refused()
 test_refusal_before_an_unconfirmed_mail()
 test_every_address_refused()
+test_no_earlier_csv_can_stop_the_mail()
+test_changes_in_a_large_array()
 test_large_array_against_exact_fractions()
 test_mail_refused_partway()
 test_unfinished_mail_is_never_in_doubt()

@@ -21,10 +21,18 @@ expect_text() {
 printf 'element,amplitude,phase\nA1,1,175\n' > baseline.csv
 printf 'element,amplitude,phase\nA1,1,-172\n' > tonight.csv
 
+# A preview doesn't even make the archive's folder.
+expect_exit 0 "$PROGRAM" baseline.csv tonight.csv --phase-limit 5 --ratio-limit 1.25 \
+  --archive reports --from array@example.org --to ann@example.org --relay "127.0.0.1:$PORT" \
+  --changes --preview
+expect_text out 'A1  new  phase'
+expect_exit 1 test -e reports
+
 # Nothing listens on $PORT, so the report is only archived.
 expect_exit 4 "$PROGRAM" baseline.csv tonight.csv --phase-limit 5 --ratio-limit 1.25 \
   --archive reports --from array@example.org --to ann@example.org --relay "127.0.0.1:$PORT"
 expect_text reports/*/comparison.csv '"A1","flagged","phase","1","1","1","175","-172","13"'
+expect_exit 1 test -e reports/*/mailed
 
 expect_exit 0 "$PROGRAM" --help
 expect_text out usage
