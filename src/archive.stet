@@ -130,12 +130,26 @@ fn list_runs(archive: Path) -> List<Text> {
 
 fn is_file(path: Path) -> Bool { io.stat(path)?.kind is some(:file) }
 
-fn is_marked(archive: Path, name: Str) -> Bool { is_file(mark_path(archive, name)) }
+fn is_marked(archive: Path, name: Str) -> Bool {
+  claim if succeeds and result {
+    any io.stat(path) returned some(_) { identical(path, mark_path(archive, name)) }
+  }
+
+  is_file(mark_path(archive, name))
+}
 
 // Returns none if the CSV is absent or damaged. Nothing in it may stop tonight's report, so a pipe
 // isn't opened, and one that's too large for memory only ends its own task. A task can briefly use
 // three times its limit.
 fn read_verdicts(archive: Path, name: Str) -> Verdicts? {
+  claim before earlier.parse(text) {
+    any io.read_text(from, _) returned read {
+      identical(from, csv_path(archive, name)) and read == text
+    }
+  }
+
+  claim if result is some(verdicts) { earlier.parse returned verdicts }
+
   path = csv_path(archive, name)
   limits = tasks.Limits { memory: (runtime.read(:memory_limit) else system.no_limit) / 3 }
   {
@@ -151,6 +165,23 @@ fn read_verdicts(archive: Path, name: Str) -> Verdicts? {
 pub fn read_earlier(archive: Path, archive_name: Str) -> Earlier {
   claim never fails
   claim never uses files except [files.read]
+
+  // The search stops at the first folder that's marked, or that may be.
+  claim before is_marked(_, _) { is_marked never returned true and is_marked never failed }
+
+  // Any verdicts are those of that folder.
+  claim before read_verdicts(folder, name) {
+    identical(folder, archive) and any is_marked(searched, found) returned true {
+      identical(searched, archive) and found == name
+    }
+  }
+
+  claim match result.source {
+    :readable(name) => any read_verdicts(_, read) returned some(verdicts) {
+      read == name and verdicts == result.verdicts
+    }
+    else => result.verdicts.is_empty()
+  }
 
   names = list_runs(archive) catch _ { return Earlier { source: :unreadable(archive_name) } }
   for name in reverse names {

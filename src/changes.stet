@@ -14,6 +14,56 @@ pub data Note { element: Text, change: Change?, reason: Text }
 // There's a note for each of tonight's rows, in order, and then one for each element that's gone.
 pub data Changes { source: Source, notes: List<Note>, has_same_readings: Bool }
 
+// The first of the ticket's rules that fits a row, in the words of the two CSVs.
+spec fn due_change(finding: Finding, verdict: Verdict?, limits: Limits) -> Change? {
+  is_fault = status_word(finding) != "ok"
+  before = verdict else return if is_fault { :new } else { none }
+  if before.status is :ok {
+    return if is_fault { :new } else { none }
+  }
+
+  if not is_fault { return :cleared }
+  if before.status.name != status_word(finding) or before.reason != reason_words(finding) {
+    return :changed
+  }
+
+  if status_word(finding) == "flagged"
+      and before.reading is some(then)
+      and finding is :compared(_, now, _)
+      and drift.measure(then, now, limits).is_flagged() {
+    return :moved
+  }
+
+  :known
+}
+
+spec fn is_note_on(note: Note, row: Row, verdicts: Verdicts, limits: Limits) -> Bool {
+  note.element == row.element
+    and note.change == due_change(row.finding, verdicts.get(row.element), limits)
+    and if note.change is some(:cleared) {
+      verdicts.get(row.element)?.reason == note.reason
+    } else {
+      note.reason == reason_words(row.finding)
+    }
+}
+
+spec fn is_gone(element: Text, rows: [Row], verdicts: Verdicts) -> Bool {
+  verdicts.get(element) is some(verdict)
+    and verdict.status is not :ok
+    and every row in rows { row.element != element }
+}
+
+// Whether these notes are on just the elements that are gone, each with its earlier reason.
+spec fn are_notes_on_gone(notes: [Note], rows: [Row], verdicts: Verdicts) -> Bool {
+  (every element: Text {
+    notes.count(note => note.element == element)
+      == if is_gone(element, rows, verdicts) { 1 } else { 0 }
+  })
+    and every note in notes {
+      note.change is some(:gone) and verdicts.get(note.element)?.reason == note.reason
+    }
+}
+
 fn has_moved(finding: Finding, verdict: Verdict, limits: Limits) -> Bool {
   verdict.status is :flagged
     and verdict.reading is some(then)
@@ -31,6 +81,8 @@ fn change_in(finding: Finding, fault: Verdict?, limits: Limits) -> Change? {
 }
 
 fn note_on(row: Row, verdicts: Verdicts, limits: Limits) -> Note {
+  claim is_note_on(result, row, verdicts, limits)
+
   fault = if verdicts.get(row.element) is some(verdict) and verdict.status is not :ok {
     verdict
   } else {
@@ -46,9 +98,16 @@ fn note_on(row: Row, verdicts: Verdicts, limits: Limits) -> Note {
 }
 
 fn notes_on_gone(rows: [Row], verdicts: Verdicts) -> List<Note> {
+  claim are_notes_on_gone(result, rows, verdicts)
+
   present = Set.of(rows.map(row => row.element))
   var notes = List<Note>()
   for element, verdict in verdicts {
+    invariant every name: Text {
+      notes.count(note => note.element == name)
+        == if is_gone(name, rows, verdicts) and not _rest.has(name) { 1 } else { 0 }
+    }
+
     if verdict.status is not :ok and not present.has(element) {
       notes.push(Note { element, change: :gone, reason: verdict.reason })
     }
@@ -66,6 +125,25 @@ fn has_same_readings(rows: [Row], verdicts: Verdicts) -> Bool {
 }
 
 pub fn since(last: Earlier, rows: [Row], limits: Limits) -> Changes {
+  claim result.source == last.source and result.notes.size >= rows.size
+  claim every at, row in rows { is_note_on(result.notes[at], row, last.verdicts, limits) }
+  claim are_notes_on_gone(result.notes[rows.size..], rows, last.verdicts)
+
+  // A fault is either news, or the engineers have been told of it in the same words.
+  claim every at, row in rows {
+    if status_word(row.finding) != "ok" {
+      result.notes[at].change is some(:new | :changed | :moved)
+        or (last.verdicts.get(row.element) is some(verdict)
+          and verdict.status.name == status_word(row.finding)
+          and verdict.reason == reason_words(row.finding))
+    }
+  }
+
+  // Nobody is told that a fault is over while it's still there.
+  claim every at, row in rows {
+    if result.notes[at].change is none | some(:cleared | :gone) { status_word(row.finding) == "ok" }
+  }
+
   notes = rows.map(row => note_on(row, last.verdicts, limits))
   Changes {
     source: last.source,

@@ -54,6 +54,7 @@ fn read_reading(amplitude_cell: Str, phase_cell: Str) -> Reading? {
 // The cells are in the order of `csv_header`.
 fn read_verdict(cells: [Text]) -> Verdict {
   require cells.size >= csv_header.size
+  claim if succeeds { result.status.name == cells[1] and result.reason == cells[2] }
 
   status = Status.from_name(cells[1]) else fail Damaged {}
   sides = sides_of(status, cells[2]) else fail Damaged {}
@@ -72,8 +73,23 @@ fn read_verdict(cells: [Text]) -> Verdict {
   Verdict { status, reason: cells[2], reading }
 }
 
+// Whether a row that has been read gives this element this status and reason.
+spec fn was_written(element: Text, verdict: Verdict) -> Bool {
+  any csv.Reader.next(read) returned true {
+    read.row.size > 2
+      and csv.unescape_formula(read.row[0]) == element
+      and read.row[1] == verdict.status.name
+      and read.row[2] == verdict.reason
+  }
+}
+
 // Fails if no run could have written this CSV.
 pub fn parse(text: Str) -> Verdicts {
+  claim before csv.reader(given, _) { given == text }
+  claim if succeeds {
+    every element, verdict in result { was_written(element, verdict) }
+  }
+
   // Without its last line break, a file may have been cut off in its last cell.
   if not text.ends_with("\n") { fail Damaged {} }
 

@@ -111,6 +111,20 @@ fn make_report(options: Options) -> Report {
     any comparison.compare(_, _, _) returned all { given == all }
   }
 
+  // With --changes, and only then, it's compared with the archive's earlier report.
+  claim before changes.since(last, given, used) {
+    any archive.read_earlier(path, _) returned found {
+      identical(path, options.archive.path()) and identical(found, last)
+    } and any comparison.compare(_, _, same) returned all { given == all and used == same }
+  }
+
+  claim before report.write(_, _, news) {
+    match news {
+      some(given) => options.changes and changes.since returned given
+      none => not options.changes
+    }
+  }
+
   claim if succeeds { report.write returned result }
 
   baseline = read_calibration(options.baseline.path(), options.baseline.text())

@@ -258,10 +258,23 @@ fn changes_heading(source: Source) -> Text {
   }
 }
 
+spec fn change_line(note: Note, change: Change) -> List<Text> {
+  [
+    note.element,
+    change.name,
+    if change is :cleared | :gone { "was: {note.reason}" } else { note.reason },
+  ]
+}
+
 fn change_lines(notes: [Note], change: Change) -> List<List<Text>> {
+  claim result == notes.filter(note => note.change == change).map(note => change_line(note, change))
+
   lead = if change is :cleared | :gone { "was: " } else { "" }
   var lines = List<List<Text>>()
-  for note in notes {
+  for at, note in notes {
+    invariant lines
+      == notes[..at].filter(done => done.change == change).map(done => change_line(done, change))
+
     if note.change == change {
       lines.push([note.element, change.name, "{lead}{note.reason}"])
     }
