@@ -351,6 +351,16 @@ def test_no_earlier_csv_can_stop_the_mail():
         assert "A1,flagged,phase,1,1,1,355,8,13,new" in attached_csv(relay, done)
 
 
+def test_no_earlier_name_can_stop_the_mail():
+    names = [".", "\0\x1b[2J", "é" * 500_000]
+    with open(only_report() / "comparison.csv", "a", encoding="utf-8", newline="") as rows:
+        rows.writelines(f"{name},flagged,phase,1,1,1,0,9,9\r\n" for name in names)
+    relay = Relay("starttls")
+    done = run(relay, "--changes", 0)
+    assert relay.mail["subject"].endswith(" (3 gone)") and "\x1b" not in done.stdout
+    assert "A1,flagged,phase,1,1,1,355,8,13,known" in attached_csv(relay, done)
+
+
 def test_changes_in_a_large_array():
     # An element's phase on each night, with a baseline of 0, and the change that this makes.
     kinds = [
@@ -404,6 +414,7 @@ test_first_address_refused()
 test_refusal_before_an_unconfirmed_mail()
 test_every_address_refused()
 test_no_earlier_csv_can_stop_the_mail()
+test_no_earlier_name_can_stop_the_mail()
 test_changes_in_a_large_array()
 test_large_array_against_exact_fractions()
 test_mail_refused_partway()
