@@ -87,6 +87,7 @@ pub fn compare(baseline: Calibration, tonight: Calibration, limits: Limits) -> L
   }
 
   for element, now in tonight {
+    // All of the baseline's elements have their row, and so do tonight's so far.
     invariant every name: Text {
       rows.count(row => row.element == name)
         == if baseline.has(name) or (tonight.has(name) and not _rest.has(name)) { 1 } else { 0 }

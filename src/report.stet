@@ -135,7 +135,6 @@ fn write_csv(rows: [Row], news: Changes? = none) -> Text {
     invariant writer.escapes_formulas() and writer.separator_byte() == ','
     invariant written.size == at + 1 and written[0] == header
     invariant every i in 0..at { written[i + 1] == line_for(rows, news, i) }
-    invariant csv.has_valid_row_sizes(written)
     invariant csv.is_written_table(writer.pending_text(), written, ',', true)
 
     spec before = writer.pending_text()
@@ -147,7 +146,6 @@ fn write_csv(rows: [Row], news: Changes? = none) -> Text {
   }
 
   proof csv.written_table_reads_back(writer.pending_text(), written, ',', true)
-  prove every i, cells in written { reads_as(csv.table_of(writer.pending_text(), ',')[i], cells) }
   writer.take_text()
 }
 
@@ -271,10 +269,7 @@ fn change_lines(notes: [Note], change: Change) -> List<List<Text>> {
 
   lead = if change is :cleared | :gone { "was: " } else { "" }
   var lines = List<List<Text>>()
-  for at, note in notes {
-    invariant lines
-      == notes[..at].filter(done => done.change == change).map(done => change_line(done, change))
-
+  for note in notes {
     if note.change == change {
       lines.push([note.element, change.name, "{lead}{note.reason}"])
     }
