@@ -152,6 +152,9 @@ fn write_csv(rows: [Row], news: Changes? = none) -> Text {
 fn count(rows: [Row], wanted: Status) -> Int { rows.count(row => status(row.finding) == wanted) }
 
 fn title(run: Run) -> Text {
+  claim if run.is_preview { result == "Calibration drift preview" }
+  claim if not run.is_preview { result == "Calibration drift {time.date(run.at)}" }
+
   if run.is_preview { "Calibration drift preview" } else { "Calibration drift {time.date(run.at)}" }
 }
 
