@@ -6,6 +6,8 @@
   compared with that report until its `mailed` file is removed. The list's heading names it.
 - Should `--preview` with `--user` work without the password? The ticket says that bad input still
   exits with 2, so it's refused as any other run is. Leaving out `--user` gives the same preview.
+- Should a very long list of changes be cut short? The ticket gives each change a line, so it isn't.
+  A relay with a limit on size could then refuse a mail that it would take without `--changes`.
 
 ## Rules that must always hold
 1. A phase change is taken the short way around. It's above -180 and at most 180 degrees, and
@@ -60,7 +62,7 @@
 - A folder only counts as a report if a run could have given it its name: a real date and time, and
   then perhaps a number from 2 up, with no leading zero. Its `mailed` has to be a file.
 - If it can't be told whether a folder has `mailed`, that folder is the earlier report, and can't be
-  read. If the archive is there but can't be listed, the heading says that the archive can't be read.
+  read. If the archive is there but can't be listed, the heading names the archive as unreadable.
 - An earlier CSV is damaged if it isn't a plain file of UTF-8, has another header, or doesn't end in
   a line break. So is one with a row that has the wrong number of cells, a name that's blank,
   repeated or of several lines, a status and reason that no run gives, or numbers that are absent
