@@ -11,7 +11,8 @@
 
 ## Rules that must always hold
 1. A phase change is taken the short way around. It's above -180 and at most 180 degrees, and
-   differs from the raw difference by whole turns.
+   differs from the raw difference by whole turns. One that's rounded for the Flagged list stays in
+   that range, so it's shown as 180 and never as -180.
 2. An element is flagged exactly when its phase change or its amplitude ratio is past its limit,
    in either direction.
 3. Every element named in either file has exactly one row in the CSV, or else the run is refused.
@@ -20,7 +21,8 @@
 5. A report in the archive is never overwritten.
 6. The command never says that the report was mailed unless the relay took it for every engineer.
 7. The relay's password is never printed, archived or sent unencrypted.
-8. The subject's counts and the summary's lists agree with the CSV.
+8. The subject's counts and the summary's lists agree with the CSV. Each phase change in the Flagged
+   list is that element's own from the CSV, to the places asked for.
 9. An unusable reading is never compared or called ok, and changes no other element's row.
 10. A fault is only called known if the last report marked as mailed gave it the same status and
     reason.
@@ -28,6 +30,7 @@
 12. Whatever earlier reports hold, they never change a status, shorten the Flagged or Missing list,
     or stop tonight's report being archived and mailed.
 13. A preview writes nothing and sends nothing.
+14. `--phase-places` never changes the subject, the CSV, or which elements any list names.
 
 ## Other rules
 - A drift that's exactly at its limit isn't flagged. A missing element is counted apart from the
