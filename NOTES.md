@@ -1,13 +1,7 @@
 # Notes
 
 ## Open questions
-- Should a mailed report that's dated in the future count as the earlier one? The ticket goes by the
-  time in the folder's name, so it does. After one run with a clock that's far ahead, every night is
-  compared with that report until its `mailed` file is removed. The list's heading names it.
-- Should `--preview` with `--user` work without the password? The ticket says that bad input still
-  exits with 2, so it's refused as any other run is. Leaving out `--user` gives the same preview.
-- Should a very long list of changes be cut short? The ticket gives each change a line, so it isn't.
-  A relay with a limit on size could then refuse a mail that it would take without `--changes`.
+None.
 
 ## Rules that must always hold
 1. A phase change is taken the short way around. It's above -180 and at most 180 degrees, and
