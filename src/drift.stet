@@ -4,6 +4,7 @@ import ./number { Number, one }
 pub type Amplitude = Number where not it.is_negative(), "can't be negative"
 pub type PhaseLimit = Number where not it.is_negative(), "can't be negative"
 pub type RatioLimit = Number where not Number.whole(1).is_above(it), "must be at least 1"
+pub type PhasePlaces = Int where 0 <= it <= 6, "must be a whole number from 0 to 6"
 
 // One element's calibration. The phase is in degrees, and may be any number of turns from 0.
 pub data Reading { amplitude: Amplitude, phase: Number }
@@ -45,6 +46,12 @@ fn phase_change(baseline: Number, tonight: Number) -> Number {
   turn = Number.whole(360)
   forward = tonight.minus(baseline).floor_mod(turn)
   if forward.is_above(Number.whole(180)) { forward.minus(turn) } else { forward }
+}
+
+// Returns the nearest angle to a phase change that has `places` decimal places. A change just above
+// -180 rounds to half a turn, which is always given as 180.
+pub fn round_phase_change(change: Number, places: PhasePlaces) -> Number {
+  phase_change(Number.whole(0), change.rounded(places))
 }
 
 pub fn measure(baseline: Reading, tonight: Reading, limits: Limits) -> Drift {

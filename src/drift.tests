@@ -25,6 +25,29 @@ test "agrees with adding or removing a turn at a time" (baseline: i16, tonight: 
   expect change("{baseline}", "{tonight}") == "{expected}"
 }
 
+fn rounded(exact: Str, places: PhasePlaces) -> Text {
+  round_phase_change(number(exact), places).format(min_places: places)
+}
+
+test "a change that's exactly halfway is rounded away from zero" {
+  expect rounded("10.125", 2) == "10.13"
+  expect rounded("-10.125", 2) == "-10.13"
+  expect rounded("10.124999999999999999999999999999", 2) == "10.12"
+  expect rounded("-0.5", 0) == "-1"
+}
+
+test "a change that rounds to zero has no minus sign" {
+  expect rounded("-0.004", 2) == "0.00"
+  expect rounded("-0.4", 0) == "0"
+}
+
+test "a change that rounds to half a turn is 180, whichever way it went" {
+  expect rounded(each("179.995", "180", "-179.999", "-179.995"), 2) == "180.00"
+  expect rounded("-179.994999", 2) == "-179.99"
+  expect rounded("-179.5", 0) == "180"
+  expect rounded("-179.9999995", 6) == "180.000000"
+}
+
 fn drift_to(amplitude: Str, phase: Str) -> Drift {
   measure(reading("2", "3.3"), reading(amplitude, phase), usual_limits())
 }

@@ -42,20 +42,24 @@ fn parse(text: Str) -> Number? {
   Number { units: shift(digits, places + exponent - fraction.size) }
 }
 
-// Writes every digit, with no exponent and no trailing zeros.
-fn format(number: Number) -> Text {
-  digits = number.units.abs().decimal().pad_start(places + 1, '0')
+// Writes every digit, with no exponent, and with trailing zeros only to fill `min_places`.
+pub fn Number.format(self, min_places: Size = 0) -> Text {
+  digits = @units.abs().decimal().pad_start(places + 1, '0')
   point = digits.size - places
-  sign = if number.is_negative() { "-" } else { "" }
+  sign = if @is_negative() { "-" } else { "" }
   var text = "{sign}{digits[..point]}.{digits[point..]}"
-  while text.ends_with("0") { _ = text.pop() }
+  for _ in min_places..places {
+    if not text.ends_with("0") { break }
+    _ = text.pop()
+  }
+
   text.trim_suffix(".")
 }
 
 pub Number is Shown, FromText {
   misfit = "must be a number"
 
-  fn text(self) -> Text { format(self) }
+  fn text(self) -> Text { @format() }
   fn read(text: Str) -> Number? { parse(text) }
 }
 
@@ -103,6 +107,15 @@ pub fn Number.is_above_product(self, factor: Number, other: Number) -> Bool {
   claim result == (@value() * one.value() > factor.value() * other.value())
 
   @units.mul(one).compare(factor.units.mul(other.units)) > 0
+}
+
+// Returns the nearest number with `kept_places` decimal places. A tie goes away from zero.
+pub fn Number.rounded(self, kept_places: Size) -> Number {
+  require kept_places <= places
+
+  step = power_of_ten(places - kept_places)
+  steps = @units.div_rounded(step, :half_up) else panic("a power of ten isn't 0")
+  Number { units: steps.mul(step) }
 }
 
 // Returns the quotient, rounded to `kept_places` decimal places, or none if `divisor` is 0.

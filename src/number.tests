@@ -1,3 +1,5 @@
+import ./samples { number }
+
 fn reprinted(text: Str) -> Text? { Number.read(text).map(number => "{number}") }
 
 test "reads the usual ways to write a number" {
@@ -24,10 +26,17 @@ test "refuses what isn't a number" {
   expect Number.read(text) is none
 }
 
+test "pads a number to the places asked for, and drops none of its digits" {
+  expect number("20").format(min_places: 2) == "20.00"
+  expect number("100").format(min_places: 0) == "100"
+  expect number("-0.5").format(min_places: 6) == "-0.500000"
+  expect number("1.005").format(min_places: 2) == "1.005"
+}
+
 type Thousandths = Decimal(3)
 
 test "agrees with the built-in decimals" (decimal: Thousandths) {
   expect reprinted(decimal.text()) == decimal.text().without_trailing_zeros()
 }
 
-test "reads back what it prints" (number: Number) { expect Number.read("{number}") == number }
+test "reads back what it prints" (value: Number) { expect Number.read("{value}") == value }
