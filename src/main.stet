@@ -10,7 +10,7 @@ import ./calibration { Calibration }
 import ./changes
 import ./comparison
 import ./delivery { Addresses, Receipt }
-import ./drift { Limits, PhaseLimit, RatioLimit }
+import ./drift { Limits, PhaseLimit, PhasePlaces, RatioLimit }
 import ./login { Login }
 import ./relay { Relay, Security, SmtpRelay }
 import ./report { Report }
@@ -53,6 +53,7 @@ data Options {
   user: Text?,  // sign in to the relay with this name, and the password in SMTP_PASSWORD
   changes: Bool,  // also say what has changed since the last report that was mailed
   preview: Bool,  // only print the summary, and don't archive or mail anything
+  phase_places: PhasePlaces?,  // show the Flagged list's phase changes to this many decimal places
 } where user is none or security is not :plain, "--user needs an encrypted connection"
 
 Options is cli.Cli {
@@ -67,7 +68,8 @@ Options is cli.Cli {
   security as "--security",
   user as "--user NAME",
   changes as "--changes",
-  preview as "--preview"
+  preview as "--preview",
+  phase_places as "--phase-places N"
 }
 
 table Trouble   | exit_code: u8 {
@@ -144,6 +146,7 @@ fn make_report(options: Options) -> Report {
     tonight_name: options.tonight.text(),
     limits,
     is_preview: options.preview,
+    phase_places: options.phase_places,
   }
 
   report.write(rows, details, news)

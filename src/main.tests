@@ -546,6 +546,36 @@ test "runs at the same time only compare with a report that's whole" with scenar
   })
 }
 
+test "--phase-places rounds the list wherever it goes, and leaves the CSV alone" with scenarios {
+  with_tool(() => {
+    since = checkpoint()
+    summary = expected_summary
+      .replace("A2                 13 ", "A2               13.0 ")
+      .replace("A3                  1 ", "A3                1.0 ")
+      .replace("A5                -10 ", "A5              -10.0 ")
+
+    expect run_tool("--phase-places 1")
+      == CommandResult { stdout: "{summary}\nArchived as {first_run}. Mailed to 1 recipient.\n" }
+    [mail] = since.outgoing_calls("MAIL") else panic("there's one mail")
+    expect mail.header("subject") == expected_summary.lines()[0]
+    expect mail.body.replace("\r\n", "\n").contains(summary)
+    expect read_file("reports/{first_run}/summary.txt") == summary
+    expect read_file("reports/{first_run}/comparison.csv") == expected_csv
+  })
+}
+
+test "--phase-places refuses anything but a whole number from 0 to 6" with scenarios {
+  with_tool(() => {
+    before = disk_contents()
+    since = checkpoint()
+    value = each(" 7", " 1.5", " -1", " two", " 1e0", " 99999999999999999999", "=", "")
+    outcome = run_tool("{each("", "--preview")} --phase-places{value}")
+    expect outcome.exit_code == 2 and outcome.stdout == ""
+    expect outcome.stderr.lines()[0].contains("--phase-places")
+    expect disk_contents() == before and since.outgoing_calls("MAIL").is_empty()
+  })
+}
+
 // The cases below came with the ticket for --changes and --preview.
 
 fn write_calibrations(baseline_rows: Str, tonight_rows: Str) {

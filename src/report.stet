@@ -5,8 +5,9 @@ import time
 import unicode
 import ./changes { Change, Changes, Note }
 import ./comparison { Row }
-import ./drift { Limits, Reading }
+import ./drift { Limits, PhasePlaces, Reading }
 import ./earlier { Source }
+import ./number { Number }
 import ./wording { Status, change_heading, csv_header, reason, reason_words, status, status_word }
 
 // The ratio is only rounded to show it. Flagging goes by the amplitudes themselves.
@@ -22,6 +23,7 @@ pub data Run {
   tonight_name: Text,
   limits: Limits,
   is_preview: Bool = false,
+  phase_places: PhasePlaces? = none,  // Without it, the Flagged list shows every digit.
 }
 
 pub data Report { at: Moment, subject: Text, summary: Text, csv: Text }
@@ -79,11 +81,16 @@ spec fn marked(rows: [Row], word: Str) -> List<Row> {
   rows.filter(row => status_word(row.finding) == word)
 }
 
-// The line that a row gets in one of the summary's lists repeats these cells of the CSV.
-spec fn flagged_line(row: Row) -> List<Text> {
+// The line that a row gets in one of the summary's lists repeats these cells of the CSV. Only the
+// phase change may be rounded.
+spec fn flagged_line(row: Row, phase_places: PhasePlaces?) -> List<Text> {
   [
     cell(row, "element"),
-    cell(row, "phase_change"),
+    if phase_places is some(places) and row.finding is :compared(_, _, measured) {
+      drift.round_phase_change(measured.phase_change, places).format(min_places: places)
+    } else {
+      cell(row, "phase_change")
+    },
     cell(row, "amplitude_ratio"),
     cell(row, "reason"),
   ]
@@ -212,21 +219,27 @@ fn lay_out(lines: [List<Text>], alignments: [unicode.Align]) -> Text {
   text + unicode.format_table(lines[start..], alignments)
 }
 
-fn list_flagged(rows: [Row]) -> Text {
+fn show_phase_change(change: Number, phase_places: PhasePlaces?) -> Text {
+  places = phase_places else return "{change}"
+  drift.round_phase_change(change, places).format(min_places: places)
+}
+
+fn list_flagged(rows: [Row], phase_places: PhasePlaces?) -> Text {
   claim any lay_out(listed, _) returned text {
     text == result
       and listed.size > 0
-      and listed[1..] == marked(rows, "flagged").map(row => flagged_line(row))
+      and listed[1..] == marked(rows, "flagged").map(row => flagged_line(row, phase_places))
   }
 
   var lines: List<List<Text>> = [["Element", "Phase change", "Amplitude ratio", "Past its limit"]]
   for at, row in rows {
-    invariant lines[1..] == marked(rows[..at], "flagged").map(done => flagged_line(done))
+    invariant lines[1..]
+      == marked(rows[..at], "flagged").map(done => flagged_line(done, phase_places))
 
     if row.finding is :compared(was, now, measured) and measured.is_flagged() {
       lines.push([
         row.element,
-        "{measured.phase_change}",
+        show_phase_change(measured.phase_change, phase_places),
         ratio_cell(was, now),
         reason(row.finding),
       ])
@@ -304,7 +317,11 @@ pub fn write(rows: [Row], run: Run, news: Changes? = none) -> Report {
   claim result.summary
     == "{result.subject}\n\n{describe_run(run)}"
       + (if news is some(given) { "\n{list_changes(given)}" } else { "" })
-      + (if marked(rows, "flagged").is_empty() { "" } else { "\nFlagged:\n{list_flagged(rows)}" })
+      + (if marked(rows, "flagged").is_empty() {
+        ""
+      } else {
+        "\nFlagged:\n{list_flagged(rows, run.phase_places)}"
+      })
       + (if marked(rows, "missing").is_empty() { "" } else { "\nMissing:\n{list_missing(rows)}" })
 
   var headline = subject(rows, run)
@@ -312,7 +329,10 @@ pub fn write(rows: [Row], run: Run, news: Changes? = none) -> Report {
 
   var summary = "{headline}\n\n{describe_run(run)}"
   if news is some(given) { summary.add("\n{list_changes(given)}") }
-  if count(rows, :flagged) > 0 { summary.add("\nFlagged:\n{list_flagged(rows)}") }
+  if count(rows, :flagged) > 0 {
+    summary.add("\nFlagged:\n{list_flagged(rows, run.phase_places)}")
+  }
+
   if count(rows, :missing) > 0 { summary.add("\nMissing:\n{list_missing(rows)}") }
   Report { at: run.at, subject: headline, summary, csv: write_csv(rows, news) }
 }
