@@ -316,3 +316,59 @@ test "a very long name doesn't pad the other changes" {
   expect list_changes(Changes { source: :no_report, notes, has_same_readings: false })
     == "Changes (no earlier report):\n{long}  new  phase\nA    new  phase\nBCD  new  phase\n"
 }
+
+// Tonight's phase, against a baseline of 0. It's a number of quarter turns, some halves of the last
+// place that's shown, and a nudge in the eighth place, so it's often at or beside a tie or a wrap.
+data Turned { quarters: i8, halves: SmallPhase, nudge: SmallPhase, is_dead: Bool }
+
+const eighth_places = 100_000_000
+
+// The ticket's rule in whole numbers. It tries the two angles on either side of the change.
+fn expected_angle(change: Int, places: PhasePlaces) -> Text {
+  step = 10.pow(8 - places)
+  below = change.floor_div(step) * step
+  (down, up) = (change - below, below + step - change)
+  var nearest = if down < up or (down == up and change < 0) { below } else { below + step }
+  if nearest == -180 * eighth_places { nearest = -nearest }
+
+  whole = "{if nearest < 0 { "-" } else { "" }}{nearest.abs() / eighth_places}"
+  if places == 0 { return whole }
+  "{whole}.{(nearest.abs() % eighth_places / step).zero_pad(places)}"
+}
+
+test "--phase-places shows the nearest angles, and changes nothing else" (
+  elements: [Turned],
+  places: PhasePlaces,
+  has_changes: Bool,
+) {
+  var baseline = "element,amplitude,phase\n", tonight = "element,amplitude,phase\nB1,1,0\n"
+  var angles = Map<Text, Text>()
+  for index, element in elements {
+    var phase = 90 * eighth_places * Int(element.quarters)
+      + element.halves * 10.pow(8 - places) / 2
+      + element.nudge
+
+    baseline.add("E{index},1,0\n")
+    tonight.add("E{index},{if element.is_dead { 0 } else { 1 }},{phase}e-8\n")
+    while phase > 180 * eighth_places { phase -= 360 * eighth_places }
+    while phase <= -180 * eighth_places { phase += 360 * eighth_places }
+    angles["E{index}"] = expected_angle(phase, places)
+  }
+
+  rows = rows_for(baseline, tonight)
+  last = earlier.Earlier { source: :readable("then"), verdicts: earlier.parse(expected_csv) }
+  news = if has_changes { changes.since(last, rows, usual_limits()) } else { none }
+  plain = write(rows, usual_run(), news)
+  report = write(rows, Run { ..usual_run(), phase_places: places }, news)
+  expect report.subject == plain.subject and report.csv == plain.csv
+
+  other_parts = [report, plain].map(written => {
+    written.summary.split_text("\n\n").filter(part => not part.starts_with("Flagged:")).join("\n\n")
+  })
+
+  expect other_parts[0] == other_parts[1]
+  flagged = csv_lines(plain).filter(line => line[1] == "flagged")
+  listed = section(report.summary, "Flagged:")
+  expect listed.last_items(max(listed.size - 1, 0))
+    == flagged.map(line => "{line[0]} {angles[line[0]]} {line[5]} {line[2]}")
+}

@@ -3,6 +3,7 @@
 with Python's own parsers."""
 import base64
 import csv
+import decimal
 import email
 import email.policy
 import io
@@ -320,6 +321,30 @@ def test_large_array_against_exact_fractions():
         assert row["status"] == ("flagged" if is_flagged else "ok"), row
 
 
+def test_rounded_phases_in_a_large_array():
+    rng = random.Random(1)
+    phases = [f"{rng.uniform(-180, 180):.{rng.randint(0, 15)}f}" for _ in range(50_000)]
+    write_calibration("baseline.csv", {f"E{index}": (1, 0) for index in range(len(phases))})
+    write_calibration("tonight.csv", {f"E{index}": (2, phase) for index, phase in enumerate(phases)})
+    relay = Relay("starttls")
+    exact_csv = attached_csv(relay, run(relay, "", 0))
+    rows = list(csv.DictReader(io.StringIO(exact_csv)))
+
+    def nearest_angle(change, places):
+        angle = decimal.Decimal(change).quantize(decimal.Decimal(10) ** -places, decimal.ROUND_HALF_UP)
+        return f"{abs(angle) if angle in (0, -180) else angle:f}"
+
+    for places in [0, 2, 6]:
+        relay = Relay("starttls")
+        done = run(relay, f"--phase-places {places}", 0)
+        assert attached_csv(relay, done) == exact_csv
+        assert done.stdout.split("\n\n")[2].splitlines()[2:] == [
+            f"{row['element']:7}  {nearest_angle(row['phase_change'], places):>12}"
+            f"  {row['amplitude_ratio']:>15}  {row['reason']}"
+            for row in rows
+        ]
+
+
 def only_report():
     """Empties the archive, mails one report, and returns its folder."""
     shutil.rmtree("reports")
@@ -417,5 +442,6 @@ test_no_earlier_csv_can_stop_the_mail()
 test_no_earlier_name_can_stop_the_mail()
 test_changes_in_a_large_array()
 test_large_array_against_exact_fractions()
+test_rounded_phases_in_a_large_array()
 test_mail_refused_partway()
 test_unfinished_mail_is_never_in_doubt()
