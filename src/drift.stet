@@ -1,5 +1,5 @@
 // How far one element has drifted, and whether that's too far.
-import ./number { Number, one }
+import ./number { Number, is_nearest, one, place_value }
 
 pub type Amplitude = Number where not it.is_negative(), "can't be negative"
 pub type PhaseLimit = Number where not it.is_negative(), "can't be negative"
@@ -51,6 +51,21 @@ fn phase_change(baseline: Number, tonight: Number) -> Number {
 // Returns the nearest angle to a phase change that has `places` decimal places. A change just above
 // -180 rounds to half a turn, which is always given as 180.
 pub fn round_phase_change(change: Number, places: PhasePlaces) -> Number {
+  spec step = place_value(places)
+  claim if -degrees(180) < change.value() <= degrees(180) {
+    is_nearest(result.value(), change.value(), step)
+      or (result.value() == degrees(180) and is_nearest(-degrees(180), change.value(), step))
+  }
+
+  // Nobody is shown an angle that goes the long way around.
+  claim -degrees(180) < result.value() <= degrees(180)
+
+  // Nobody is shown an angle that's over half of its last place from the true one.
+  claim {
+    gap = (result.value() - change.value()).floor_mod(degrees(360))
+    2 * min(gap, degrees(360) - gap) <= step
+  }
+
   phase_change(Number.whole(0), change.rounded(places))
 }
 

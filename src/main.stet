@@ -113,6 +113,9 @@ fn make_report(options: Options) -> Report {
     any comparison.compare(_, _, _) returned all { given == all }
   }
 
+  // Its phase changes are rounded just as the command line says.
+  claim before report.write(_, given, _) { given.phase_places == options.phase_places }
+
   // With --changes, and only then, it's compared with the archive's earlier report.
   claim before changes.since(last, given, used) {
     any archive.read_earlier(path, _) returned found {

@@ -109,9 +109,20 @@ pub fn Number.is_above_product(self, factor: Number, other: Number) -> Bool {
   @units.mul(one).compare(factor.units.mul(other.units)) > 0
 }
 
+// How many units make 1 in a given decimal place.
+pub spec fn place_value(place: Int) -> Int { big.power(10, places - place) }
+
+// Whether `rounded` is the multiple of `step` that's nearest to `exact`, or the one further from
+// zero if two are as near.
+pub spec fn is_nearest(rounded: Int, exact: Int, step: Int) -> Bool {
+  outward = if exact < 0 { exact - rounded } else { rounded - exact }
+  step > 0 and rounded % step == 0 and -step < 2 * outward <= step
+}
+
 // Returns the nearest number with `kept_places` decimal places. A tie goes away from zero.
 pub fn Number.rounded(self, kept_places: Size) -> Number {
   require kept_places <= places
+  claim is_nearest(result.value(), @value(), place_value(kept_places))
 
   step = power_of_ten(places - kept_places)
   steps = @units.div_rounded(step, :half_up) else panic("a power of ten isn't 0")
