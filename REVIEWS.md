@@ -53,3 +53,69 @@ These limits are already settled, and behave as README.md says:
   a size limit, replies that were slow, malformed or cut off, and 301 recipients.
 - A million elements, nearly all flagged, mailed with `--changes --phase-places 2`: under 10 seconds
   and 1.1 GB. A number of a million digits, and an archive of 100,000 folders: under a second each.
+
+## 2027-01-07, second review, at c0cc5c8
+
+This one looked where the first didn't, and ran the program that `stet release` writes. It found one
+bug, in the summary's layout. No run gave a wrong status or number, or lost a report. The first
+review's bug and its five questions are still open.
+
+### Bug: after one long name, the rest of a list isn't under its headings
+
+- **Input.** Run with `--phase-limit 5 --ratio-limit 1.25 --phase-places 2`. Tonight's file is
+  below, and the baseline is the same but with phases of 0. The second name has 65 bytes.
+
+      element,amplitude,phase
+      A1,1,10
+      North field station 12 tile 07 dipole 03 polarisation X to Y pair,1,100
+      A2,1,-120.5
+
+- **The right answer.** A2's numbers line up with A1's, under the headings. The ticket says that the
+  column is lined up on the right, and NOTES.md excuses only the line that has the long name.
+- **What it did.** A2's phase change starts under `Element`, and its ratio is under `Phase change`.
+  If the long name comes first, no line is under the headings.
+
+      Element  Phase change  Amplitude ratio  Past its limit
+      A1              10.00                1  phase
+      North field station 12 tile 07 dipole 03 polarisation X to Y pair  100.00  1  phase
+      A2  -120.50  1  phase
+
+  A test in src/report.tests expects this layout, so it was meant, but no page tells a user of it.
+
+### For the owner to decide
+
+These break no rule, but could hurt an engineer. They're numbered on from the first review's.
+
+6. **Should an element that's dead in both files be ok?** A1 falls to an amplitude of 0, and is
+   flagged. That night's file is then made the baseline. The next mail says that A1 has `cleared`
+   and counts it as ok, though it still reads 0.
+7. **Should two arrays be able to share an archive?** The second array's A1 is flagged, reading 20
+   degrees. The first array's A1 then moves from 0 to 22, and its mail says `(no changes)`. Nothing
+   says that the earlier report was another array's, and README.md doesn't warn against sharing.
+8. **Should the baseline be accepted as tonight's file too?** With the same file given twice, every
+   element is ok, and the engineers are told that last night's fault has `cleared`.
+9. **Should exit code 101 have two meanings?** README.md gives it only for a report that was
+   archived and mailed, but not printed. If the program is copied without its TLS helper, it also
+   ends with 101, with nothing archived or mailed, even with `--security plain`. Standard error says
+   why, but a script that takes 101 as mailed would miss every night.
+
+### What was tried
+
+- About 200 runs that each had one system call fail, or were killed at one, while reading, saving,
+  hearing from the relay or marking. Whatever was mailed was in the archive, and no unsent report
+  was marked. It also worked without file locks or the newer calls for opening and renaming.
+- Closed and full outputs, few file descriptors, one core, an empty environment, another time zone,
+  and SIGTERM, SIGINT and SIGHUP during the mail. A traced preview wrote and sent nothing.
+- Paths with `.`, `..`, links and bytes that aren't UTF-8, and options in other orders. An earlier
+  report that's been moved elsewhere and linked back "can't be read", so its faults are new again.
+- Tonight's file replaced during a run, which always gave one whole version. One that's rewritten in
+  place can be read half written, as README.md allows.
+- Relays by name and by IPv6, with TLS 1.2, a private authority, a request for a client certificate,
+  AUTH LOGIN, 251 and 421 replies, and a reset just after accepting. An 8 MB mail got through to one
+  that read just 2.5 KB a second for the first 100 seconds. 17 odd addresses were taken or refused.
+- 400 mails with names that look like mail syntax. Each decoded to just what was archived.
+- Files from other systems (CR endings, UTF-16, Latin-1), blocks of zero bytes, look-alike names,
+  500,000 columns, and cells of megabytes of spaces, quotes or accents. None took over 5 seconds.
+- An earlier report of a million elements, with `STET_MEMORY` from 256 MB to 2 GB. Tonight's was
+  always mailed. An earlier name of 60 MB of zero bytes took 1.7 GB with it set to 1 GB, so that
+  might stop the mail on a machine that small. No such machine was tried.
