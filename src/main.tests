@@ -981,3 +981,90 @@ test "without --phase-places, every digit is shown" with scenarios {
     expect_preview("2 flagged, 0 missing, 0 ok", lists, options: "")
   })
 }
+
+// The cases below came with the ticket on five faults.
+
+const a1_turned = "A1,flagged,phase,1,1,1,0,20,20\nA2,ok,,1,1,1,0,1,1"
+const a1_flagged = """
+  Flagged:
+  Element  Phase change  Amplitude ratio  Past its limit
+  A1                 21                1  phase
+  """
+
+test "a fault that comes back after a partly mailed report is new" with scenarios {
+  with_tool(() => {
+    write_calibrations("A1,1,0\nA2,1,0\n", "A1,1,21\nA2,1,0\n")
+    write_report("2025-03-01T030000Z", a1_turned)
+    write_report("2025-03-02T030000Z", "A1,ok,,1,1,1,0,1,1\nA2,ok,,1,1,1,0,2,2", is_mailed: false)
+    lists = "Changes since 2025-03-01T030000Z:\nA1  new  phase\n\n{a1_flagged}"
+    expect_preview("1 flagged, 0 missing, 1 ok (1 new)", lists)
+  })
+}
+
+test "only a known fault takes its change from the latest report" with scenarios {
+  with_tool(() => {
+    write_calibrations(
+      "A1,1,0\nA2,1,0\nA3,1,0\nA4,1,0\nA5,1,0\nA6,1,0\nA7,1,0\nA8,1,0\n",
+      "A1,1,21\nA2,1,21\nA3,1,21\nA4,1,21\nA5,1,21\nA6,1,1\nA7,1,1\nA8,1,21\n",
+    )
+    mailed_rows = """
+      A1,flagged,phase,1,1,1,0,20,20
+      A2,flagged,phase,1,1,1,0,20,20
+      A3,flagged,phase,1,1,1,0,20,20
+      A4,flagged,phase,1,1,1,0,20,20
+      A5,ok,,1,1,1,0,0,0
+      A6,flagged,phase,1,1,1,0,20,20
+      A7,ok,,1,1,1,0,0,0
+      A8,flagged,phase,1,1,1,0,40,40
+      """
+
+    rows_between = List.filled_by(8, index => "A{index + 1},ok,,1,1,1,0,1,1").join("\n")
+    latest_rows = """
+      A1,flagged,phase,1,1,1,0,22,22
+      A2,flagged,phase and amplitude,1,0.5,0.5,0,20,20
+      A3,flagged,phase,1,1,1,0,60,60
+      A5,flagged,phase,1,1,1,0,20,20
+      A6,ok,,1,1,1,0,0,0
+      A7,flagged,phase,1,1,1,0,20,20
+      A8,ok,,1,1,1,0,0,0
+      B1,missing,not in tonight's file,1,,,0,,
+      """
+
+    write_report("2025-03-01T030000Z", mailed_rows)
+    write_report("2025-03-02T030000Z", rows_between, is_mailed: false)
+    write_report("2025-03-03T030000Z", latest_rows, is_mailed: false)
+    lists = """
+      Changes since 2025-03-01T030000Z:
+      A4  new      phase
+      A5  new      phase
+      A2  changed  phase
+      A3  moved    phase
+      A8  moved    phase
+      A6  cleared  was: phase
+
+      Flagged:
+      Element  Phase change  Amplitude ratio  Past its limit
+      A1                 21                1  phase
+      A2                 21                1  phase
+      A3                 21                1  phase
+      A4                 21                1  phase
+      A5                 21                1  phase
+      A8                 21                1  phase
+      """
+
+    expect_preview("6 flagged, 0 missing, 2 ok (2 new, 1 changed, 2 moved, 1 cleared)", lists)
+  })
+}
+
+test "a latest report that's damaged is ignored" with scenarios {
+  with_tool(() => {
+    write_calibrations("A1,1,0\nA2,1,0\n", "A1,1,21\nA2,1,0\n")
+    write_report("2025-03-01T030000Z", a1_turned)
+    write_file(
+      "reports/2025-03-02T030000Z/comparison.csv",
+      "{expected_csv.lines()[0]}\r\nA1,ok,,1,1,1,0,1,1\r\nA2,ok",
+    )
+    lists = "Changes since 2025-03-01T030000Z:\nNone.\n\n{a1_flagged}"
+    expect_preview("1 flagged, 0 missing, 1 ok (no changes)", lists)
+  })
+}
