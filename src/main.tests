@@ -518,6 +518,79 @@ test "a fault that not everyone was told of is still new the next night" with sc
   })
 }
 
+// How an element reads on one night, against a baseline of 1 and 0, and the reason that this gives.
+table Condition | amplitude: Str | phase: Int | reason: Str {
+  healthy       | "1"            | 0          | ""
+  turned        | "1"            | 20         | "phase"
+  turned_a_bit  | "1"            | 24         | "phase"
+  turned_more   | "1"            | 28         | "phase"
+  weak          | "0.5"          | 0          | "amplitude"
+  unusable      | "NaN"          | 0          | "no usable reading in tonight's file"
+}
+
+// What becomes of a night's report. One that loses its CSV was only partly mailed too.
+type Fate = mailed | partly_mailed | not_mailed | loses_csv
+
+data Night { conditions: [Condition; 12], fate: Fate }
+type Nights = List<Night> where it.size <= 6
+
+// An element's change against one report, if there is one.
+fn change_between(then: Condition?, now: Condition) -> Str {
+  before = then else Condition.healthy
+  if now is :healthy {
+    return if before is :healthy { "" } else { "cleared" }
+  }
+
+  if before is :healthy { return "new" }
+  if before.reason != now.reason { return "changed" }
+  if (now.phase - before.phase).abs() > 5 { "moved" } else { "known" }
+}
+
+// Runs the tool on the nth night from the first, and returns its CSV's change column.
+fn run_night(index: Int, night: Night) -> List<Text> {
+  var baseline = "", tonight = ""
+  for element, condition in night.conditions {
+    baseline.add("E{element},1,0\n")
+    tonight.add("E{element},{condition.amplitude},{condition.phase}\n")
+  }
+
+  write_calibrations(baseline, tonight)
+  match night.fate {
+    :mailed => {}
+    :partly_mailed | :loses_csv => Relay.send.answer_next(:ended(:partly_accepted("bob")))
+    :not_mailed => Relay.send.answer_next(:ended(:not_sent("no")))
+  }
+
+  _ = run_tool("--changes")
+  file = "reports/2027-01-{(7 + index).zero_pad(2)}T030000Z/comparison.csv"
+  text = read_file(file) else panic("the report is archived")
+  if night.fate is :loses_csv { scenarios.remove_file(file) }
+  scenarios.move_clock(24h)
+  csv.rows(text, ',')[1..].map(line => line[9])
+}
+
+test "however the mails fare, a fault is only known if the latest report agrees" (nights: Nights)
+    with scenarios {
+  with_tool(() => {
+    for index, night in nights {
+      column = run_night(index, night)
+      last_mailed = nights[..index].last_where(past => past.fate is :mailed)
+      for element, now in night.conditions {
+        var expected = change_between(last_mailed.map(past => past.conditions[element]), now)
+        if nights[..index].last() is some(latest) and latest.fate is not :loses_csv {
+          then = latest.conditions[element]
+          if expected == "known" { expected = change_between(then, now) }
+
+          // Whoever read only last night's mail isn't left believing something else.
+          if column[element] == "known" { expect then.reason == now.reason }
+        }
+
+        expect column[element] == expected
+      }
+    }
+  })
+}
+
 test "whatever an earlier report holds, tonight's is mailed in full" (
   kept_bytes: u8,
   junk: List<u8>,
