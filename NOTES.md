@@ -19,7 +19,7 @@ None.
    list is that element's own from the CSV, to the places asked for.
 9. An unusable reading is never compared or called ok, and changes no other element's row.
 10. A fault is only called known if the last report marked as mailed gave it the same status and
-    reason.
+    reason, and so did the archive's latest report, if that can be read.
 11. No report is marked as mailed unless the relay took it for every engineer.
 12. Whatever earlier reports hold, they never change a status, shorten the Flagged or Missing list,
     or stop tonight's report being archived and mailed.
@@ -60,7 +60,9 @@ None.
   then perhaps a number from 2 up, with no leading zero. Its `mailed` has to be a file.
 - If it can't be told whether a folder has `mailed`, that folder is the earlier report, and can't be
   read. If the archive is there but can't be listed, the heading names the archive as unreadable.
-- An earlier CSV is damaged if it isn't a plain file of UTF-8, has another header, or doesn't end in
+- The latest report is the last such folder, even if it has no summary.txt. A plain file with such a
+  name is passed over.
+- A report's CSV is damaged if it isn't a plain file of UTF-8, has another header, or doesn't end in
   a line break. So is one with a row that has the wrong number of cells, a name that's blank,
   repeated or of several lines, a status and reason that no run gives, or numbers that are absent
   or aren't numbers. Its `change` column is ignored, and its ratios and statuses aren't worked out

@@ -5,16 +5,24 @@ with Fs, Disk, FileInfo, FileControl = FakeDisk.new()
 
 const night = "2025-03-01T030000Z"
 const next_night = "2025-03-02T030000Z"
+const third_night = "2025-03-03T030000Z"
+
+// Its last row tells one report from another.
+fn csv_of(name: Str) -> Text { "{expected_csv}{name},ok,,1,1,1,0,0,0\r\n" }
 
 fn add_report(name: Str, is_mailed: Bool = true) {
-  Fs.write_file("reports/{name}/comparison.csv", expected_csv)
+  Fs.write_file("reports/{name}/comparison.csv", csv_of(name))
   if is_mailed { Fs.write_file("reports/{name}/mailed", "") }
 }
 
 fn read_reports() -> Earlier { read_earlier("reports", "reports") }
 
-fn readable(name: Str) -> Earlier {
-  Earlier { source: :readable(name), verdicts: earlier.parse(expected_csv) }
+fn readable(name: Str, latest: Text? = none) -> Earlier {
+  Earlier {
+    source: :readable(name),
+    verdicts: earlier.parse(csv_of(name)),
+    latest: if latest is some(later) { earlier.parse(csv_of(later)) } else { none },
+  }
 }
 
 test "there's no earlier report until one is marked" {
@@ -71,28 +79,54 @@ fn PastRun.name(self) -> Text {
   if @attempt == 1 { stamp } else { "{stamp}-{@attempt}" }
 }
 
-test "the earlier report is the latest that was mailed" (runs: [PastRun]) {
+test "the earlier report is the latest that was mailed, and only the last follows it" (
+  runs: [PastRun],
+) {
   for run in runs { add_report(run.name(), run.is_mailed) }
   mailed = runs.filter(run => run.is_mailed)
+  latest = runs.max_by(run => (run.hour, run.attempt)).map(run => run.name())
   expect read_reports() == match mailed.max_by(run => (run.hour, run.attempt)) {
-    some(latest) => readable(latest.name())
+    some(found) => readable(found.name(), if latest == found.name() { none } else { latest })
     none => Earlier { source: :no_report }
+  }
+}
+
+type Damage = absent | cut_off | not_utf8 | denied
+
+fn damage_csv(name: Str, damage: Damage) {
+  file = "reports/{name}/comparison.csv"
+  match damage {
+    :absent => io.remove("reports/{name}/comparison.csv")
+    :cut_off => Fs.write_file(file, expected_csv[..200])
+    :not_utf8 => Fs.write_file(file, [0xff, '\n'])
+    :denied => Fs.denied.push(file)
   }
 }
 
 test "an older report never stands in for one that can't be read" {
   add_report(night)
   add_report(next_night)
-  file = "reports/{next_night}/comparison.csv"
-  match each("absent", "cut off", "not UTF-8", "denied", "mark denied") {
-    "absent" => io.remove("reports/{next_night}/comparison.csv")
-    "cut off" => Fs.write_file(file, expected_csv[..200])
-    "not UTF-8" => Fs.write_file(file, [0xff, '\n'])
-    "denied" => Fs.denied.push(file)
-    else => Fs.denied.push("reports/{next_night}/mailed")
+  if each(true, false) {
+    damage_csv(next_night, each(Damage.all))
+  } else {
+    Fs.denied.push("reports/{next_night}/mailed")
   }
 
   expect read_reports() == Earlier { source: :unreadable(next_night) }
+}
+
+test "a latest report that can't be read is ignored, and no other stands in" {
+  add_report(night)
+  for name in [next_night, third_night] { add_report(name, is_mailed: false) }
+  damage_csv(third_night, each(Damage.all))
+  expect read_reports() == readable(night)
+}
+
+test "only a run's own folder can be the latest report" {
+  add_report(night)
+  for name in [next_night, "saved-copy"] { add_report(name, is_mailed: false) }
+  Fs.write_file("reports/{third_night}", "")
+  expect read_reports() == readable(night, latest: next_night)
 }
 
 test "an archive that can't be listed isn't taken for an empty one" {
@@ -108,4 +142,11 @@ test "whatever fails, no other report is read" {
   expect found == readable(next_night)
     or found == Earlier { source: :unreadable(next_night) }
     or found == Earlier { source: :unreadable("reports") }
+}
+
+test "whatever fails, no other report is taken for the latest" {
+  add_report(night)
+  for name in [next_night, third_night] { add_report(name, is_mailed: false) }
+  found = simulate(() => read_reports())
+  expect found.latest is none or found == readable(night, latest: third_night)
 }

@@ -37,14 +37,25 @@ spec fn due_change(finding: Finding, verdict: Verdict?, limits: Limits) -> Chang
   :known
 }
 
-spec fn is_note_on(note: Note, row: Row, verdicts: Verdicts, limits: Limits) -> Bool {
+// Only a fault that would be known takes the change that it has against the latest report.
+spec fn is_note_on(note: Note, row: Row, last: Earlier, limits: Limits) -> Bool {
+  since_mailed = due_change(row.finding, last.verdicts.get(row.element), limits)
   note.element == row.element
-    and note.change == due_change(row.finding, verdicts.get(row.element), limits)
+    and note.change == (match (since_mailed, last.latest) {
+      (some(:known), some(latest)) => due_change(row.finding, latest.get(row.element), limits)
+      else => since_mailed
+    })
     and if note.change is some(:cleared) {
-      verdicts.get(row.element)?.reason == note.reason
+      last.verdicts.get(row.element)?.reason == note.reason
     } else {
       note.reason == reason_words(row.finding)
     }
+}
+
+spec fn says_the_same(verdicts: Verdicts, row: Row) -> Bool {
+  verdicts.get(row.element) is some(verdict)
+    and verdict.status.name == status_word(row.finding)
+    and verdict.reason == reason_words(row.finding)
 }
 
 spec fn is_gone(element: Text, rows: [Row], verdicts: Verdicts) -> Bool {
@@ -80,16 +91,20 @@ fn change_in(finding: Finding, fault: Verdict?, limits: Limits) -> Change? {
   if has_moved(finding, verdict, limits) { :moved } else { :known }
 }
 
-fn note_on(row: Row, verdicts: Verdicts, limits: Limits) -> Note {
-  claim is_note_on(result, row, verdicts, limits)
+fn fault_in(verdicts: Verdicts, element: Str) -> Verdict? {
+  verdict = try verdicts.get(element)
+  if verdict.status is :ok { none } else { verdict }
+}
 
-  fault = if verdicts.get(row.element) is some(verdict) and verdict.status is not :ok {
-    verdict
-  } else {
-    none
+fn note_on(row: Row, last: Earlier, limits: Limits) -> Note {
+  claim is_note_on(result, row, last, limits)
+
+  fault = fault_in(last.verdicts, row.element)
+  var change = change_in(row.finding, fault, limits)
+  if change is some(:known) and last.latest is some(latest) {
+    change = change_in(row.finding, fault_in(latest, row.element), limits)
   }
 
-  change = change_in(row.finding, fault, limits)
   if change is some(:cleared) and fault is some(verdict) {
     return Note { element: row.element, change, reason: verdict.reason }
   }
@@ -126,16 +141,15 @@ fn has_same_readings(rows: [Row], verdicts: Verdicts) -> Bool {
 
 pub fn since(last: Earlier, rows: [Row], limits: Limits) -> Changes {
   claim result.source == last.source and result.notes.size >= rows.size
-  claim every at, row in rows { is_note_on(result.notes[at], row, last.verdicts, limits) }
+  claim every at, row in rows { is_note_on(result.notes[at], row, last, limits) }
   claim are_notes_on_gone(result.notes[rows.size..], rows, last.verdicts)
 
-  // A fault is either news, or the engineers have been told of it in the same words.
+  // A fault is either news, or both reports have told the engineers of it in the same words.
   claim every at, row in rows {
     if status_word(row.finding) != "ok" {
       result.notes[at].change is some(:new | :changed | :moved)
-        or (last.verdicts.get(row.element) is some(verdict)
-          and verdict.status.name == status_word(row.finding)
-          and verdict.reason == reason_words(row.finding))
+        or (says_the_same(last.verdicts, row)
+          and if last.latest is some(latest) { says_the_same(latest, row) })
     }
   }
 
@@ -144,7 +158,7 @@ pub fn since(last: Earlier, rows: [Row], limits: Limits) -> Changes {
     if result.notes[at].change is none | some(:cleared | :gone) { status_word(row.finding) == "ok" }
   }
 
-  notes = rows.map(row => note_on(row, last.verdicts, limits))
+  notes = rows.map(row => note_on(row, last, limits))
   Changes {
     source: last.source,
     notes: notes + notes_on_gone(rows, last.verdicts),

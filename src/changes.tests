@@ -1,8 +1,15 @@
 import ./calibration
 import ./samples { usual_limits }
 
+fn verdicts_of(rows: Str) -> Verdicts { earlier.parse("{wording.csv_header.join(",")}\n{rows}\n") }
+
 // Each argument is a file's rows, without its header.
-fn changes_for(baseline: Str, tonight: Str, earlier_rows: Str) -> Changes {
+fn changes_for(
+  baseline: Str,
+  tonight: Str,
+  earlier_rows: Str,
+  latest_rows: Str? = none,
+) -> Changes {
   header = "element,amplitude,phase\n"
   rows = comparison.compare(
     calibration.parse(header + baseline),
@@ -10,13 +17,15 @@ fn changes_for(baseline: Str, tonight: Str, earlier_rows: Str) -> Changes {
     usual_limits(),
   )
 
-  verdicts = earlier.parse("{wording.csv_header.join(",")}\n{earlier_rows}\n")
-  since(Earlier { source: :readable("then"), verdicts }, rows, usual_limits())
+  verdicts = verdicts_of(earlier_rows)
+  latest = if latest_rows is some(given) { verdicts_of(given) } else { none }
+  since(Earlier { source: :readable("then"), verdicts, latest }, rows, usual_limits())
 }
 
 // The element's baseline has an amplitude of 1 and a phase of 0.
-fn change_for(tonight: Str, earlier_row: Str) -> Change? {
-  [note] = changes_for("A,1,0", tonight, earlier_row).notes else panic("there's one element")
+fn change_for(tonight: Str, earlier_row: Str, latest_row: Str? = none) -> Change? {
+  [note] =
+    changes_for("A,1,0", tonight, earlier_row, latest_row).notes else panic("there's one element")
   note.change
 }
 
@@ -36,6 +45,13 @@ test "a fault has moved once it's past a limit from its earlier reading" {
   expect change_for(each("A,1,-176.9", "A,1,172.9"), was_turned) == :moved
   expect change_for("A,0,0", "A,flagged,amplitude,1,0,0,0,0,0") == :known
   expect change_for("A,0.1,0", "A,flagged,amplitude,1,0,0,0,0,0") == :moved
+}
+
+test "a fault that would be known is compared with the latest report, even an empty one" {
+  expect change_for("A,1,178", was_turned, each("", was_ok)) == :new
+  expect change_for("", was_absent, was_turned) == :changed
+  expect change_for("A,1,173", was_turned, "A,flagged,phase,1,1,1,0,179,179") == :moved
+  expect change_for("A,1,174", was_turned, "A,flagged,phase,1,1,1,0,179,179") == :known
 }
 
 test "a missing element doesn't move, whatever it reads" {

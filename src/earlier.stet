@@ -13,8 +13,9 @@ pub type Verdicts = Map<Text, Verdict>
 // The folder of the last report that was mailed.
 pub type Source = no_report | readable(Text) | unreadable(Text)
 
-// There are only verdicts if the source is readable.
-pub data Earlier { source: Source, verdicts: Verdicts = Map() }
+// There are only verdicts if the source is readable. `latest` then has those of the archive's
+// latest report, if that's a later one and can be read. Some engineers may have been sent it.
+pub data Earlier { source: Source, verdicts: Verdicts = Map(), latest: Verdicts? = none }
 
 data Damaged {}
 
