@@ -594,9 +594,12 @@ test "however the mails fare, a fault is only known if the latest report agrees"
 test "whatever an earlier report holds, tonight's is mailed in full" (
   kept_bytes: u8,
   junk: List<u8>,
+  is_mailed: Bool,
 ) with scenarios {
   with_tool(() => {
-    write_file("reports/2027-01-06T030000Z/mailed", "")
+    write_file("reports/2027-01-05T030000Z/comparison.csv", expected_csv)
+    write_file("reports/2027-01-05T030000Z/mailed", "")
+    if is_mailed { write_file("reports/2027-01-06T030000Z/mailed", "") }
     write_file("reports/2027-01-06T030000Z/comparison.csv", concat([
       expected_csv[..Int(kept_bytes)],
       junk,

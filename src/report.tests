@@ -220,13 +220,20 @@ test "a line of the summary isn't much longer than what it says" (elements: [Lis
   expect_lists_agree(report)
 }
 
-// An element on two nights. Its baseline may differ between them too.
-data History { then: Element, now: Element }
+// An element in the earlier report, in a later one and tonight. Its baseline may differ too.
+data History { then: Element, latest: Element, now: Element }
+
+fn report_of(elements: [Element]) -> Report {
+  report_for(
+    file_of(elements.map(element => element.baseline)),
+    file_of(elements.map(element => element.tonight)),
+  )
+}
 
 fn csv_lines(report: Report) -> List<List<Text>> { copy csv.rows(report.csv, ',')[1..] }
 
-// The ticket's rule, from the element's line in each night's CSV.
-fn expected_change(history: History, then: List<Text>?, now: List<Text>?) -> Str {
+// The ticket's rule, from the element's reading on two nights and its line in each one's CSV.
+fn expected_change(since_then: Element, then: List<Text>?, now: List<Text>?) -> Str {
   was_fault = then is some(line) and line[1] != "ok"
   tonight = now else return if was_fault { "gone" } else { "" }
   if tonight[1] == "ok" {
@@ -237,7 +244,6 @@ fn expected_change(history: History, then: List<Text>?, now: List<Text>?) -> Str
 
   before = then else panic("it was a fault")
   if before[1..3] != tonight[1..3] { return "changed" }
-  since_then = Element { baseline: history.then.tonight, tonight: history.now.tonight }
   if tonight[1] == "flagged" and expected_status(since_then) == "flagged" {
     "moved"
   } else {
@@ -245,26 +251,34 @@ fn expected_change(history: History, then: List<Text>?, now: List<Text>?) -> Str
   }
 }
 
-fn expect_changes_follow_model(histories: [History]) {
-  then = report_for(
-    file_of(histories.map(history => history.then.baseline)),
-    file_of(histories.map(history => history.then.tonight)),
-  )
-
+fn expect_changes_follow_model(histories: [History], has_latest: Bool) {
+  then = report_of(histories.map(history => history.then))
+  latest = report_of(histories.map(history => history.latest))
   baseline = file_of(histories.map(history => history.now.baseline))
   tonight = file_of(histories.map(history => history.now.tonight))
   plain = report_for(baseline, tonight)
   rows = rows_for(baseline, tonight)
-  last = earlier.Earlier { source: :readable("then"), verdicts: earlier.parse(then.csv) }
+  last = earlier.Earlier {
+    source: :readable("then"),
+    verdicts: earlier.parse(then.csv),
+    latest: if has_latest { earlier.parse(latest.csv) } else { none },
+  }
+
   report = write(rows, usual_run(), changes.since(last, rows, usual_limits()))
 
-  (then_lines, now_lines) = (csv_lines(then), csv_lines(plain))
+  (then_lines, latest_lines, now_lines) = (csv_lines(then), csv_lines(latest), csv_lines(plain))
   var change_of = Map<Text, Text>()
   for index, history in histories {
     name = "E{index}"
     before = then_lines.first_where(line => line[0] == name)
     after = now_lines.first_where(line => line[0] == name)
-    change_of[name] = expected_change(history, before, after)
+    since_then = Element { baseline: history.then.tonight, tonight: history.now.tonight }
+    change_of[name] = expected_change(since_then, before, after)
+    if has_latest and change_of[name] == "known" {
+      since_latest = Element { ..since_then, baseline: history.latest.tonight }
+      between = latest_lines.first_where(line => line[0] == name)
+      change_of[name] = expected_change(since_latest, between, after)
+    }
   }
 
   expect csv_lines(report) == now_lines.map(line => line + [change_of[line[0]]])
@@ -300,14 +314,26 @@ fn expect_changes_follow_model(histories: [History]) {
 
 test "the changes follow the ticket, and the rest of the report is as it was" (
   histories: [History],
+  has_latest: Bool,
 ) {
-  expect_changes_follow_model(histories)
+  expect_changes_follow_model(histories, has_latest)
 }
 
-test "so they do when the calibration has stalled" (histories: [History]) {
-  expect_changes_follow_model(histories.map(history => {
+test "so they do when the calibration has stalled" (histories: [History], has_latest: Bool) {
+  stalled = histories.map(history => {
     History { ..history, now: Element { ..history.now, tonight: history.then.tonight } }
-  }))
+  })
+
+  expect_changes_follow_model(stalled, has_latest)
+}
+
+test "so they do when every fault would be known, but for the latest report" (
+  histories: [History],
+) {
+  expect_changes_follow_model(
+    histories.map(history => History { ..history, now: history.then }),
+    true,
+  )
 }
 
 test "a very long name doesn't pad the other changes" {

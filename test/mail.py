@@ -354,18 +354,23 @@ def only_report():
     return folder
 
 
-def test_no_earlier_csv_can_stop_the_mail():
-    def larger_than_memory(path):
-        with open(path, "wb") as sparse:
-            sparse.truncate(1 << 40)
+def larger_than_memory(path):
+    with open(path, "wb") as sparse:
+        sparse.truncate(1 << 40)
 
-    for damage in [
-        os.mkfifo,
-        os.mkdir,
-        larger_than_memory,
-        lambda path: path.symlink_to("/dev/zero"),
-        lambda path: path.symlink_to(path.name),
-    ]:
+
+# Each of these puts something that can't be read in a CSV's place.
+DAMAGES = [
+    os.mkfifo,
+    os.mkdir,
+    larger_than_memory,
+    lambda path: path.symlink_to("/dev/zero"),
+    lambda path: path.symlink_to(path.name),
+]
+
+
+def test_no_earlier_csv_can_stop_the_mail():
+    for damage in DAMAGES:
         folder = only_report()
         os.mkdir(b"reports/\xff")
         (folder / "comparison.csv").unlink()
@@ -374,6 +379,28 @@ def test_no_earlier_csv_can_stop_the_mail():
         done = run(relay, "--changes", 0)
         assert f"Changes ({folder.name} can't be read):\nA1  new  phase\n" in done.stdout
         assert "A1,flagged,phase,1,1,1,355,8,13,new" in attached_csv(relay, done)
+
+
+def test_no_latest_csv_can_stop_the_mail():
+    for damage in DAMAGES:
+        folder = only_report()
+        latest = pathlib.Path(f"{folder}-99")
+        latest.mkdir()
+        damage(latest / "comparison.csv")
+        relay = Relay("starttls")
+        done = run(relay, "--changes", 0)
+        assert f"Changes since {folder.name}:\nNone.\n" in done.stdout
+        assert "A1,flagged,phase,1,1,1,355,8,13,known" in attached_csv(relay, done)
+
+
+def test_fault_comes_back_while_an_address_is_refused():
+    only_report()
+    for phase, ending in [(356, "(1 cleared)"), (9, "(1 new)"), (8.5, "(no changes)")]:
+        write_calibration("tonight.csv", {"A1": (1, phase)})
+        relay = Relay("starttls")
+        run(relay, "--changes --to gone@example.org", 5)
+        assert relay.mail["subject"].endswith(ending), relay.mail["subject"]
+    write_calibration("tonight.csv", {"A1": (1, 8)})
 
 
 def test_no_earlier_name_can_stop_the_mail():
@@ -439,6 +466,8 @@ test_first_address_refused()
 test_refusal_before_an_unconfirmed_mail()
 test_every_address_refused()
 test_no_earlier_csv_can_stop_the_mail()
+test_no_latest_csv_can_stop_the_mail()
+test_fault_comes_back_while_an_address_is_refused()
 test_no_earlier_name_can_stop_the_mail()
 test_changes_in_a_large_array()
 test_large_array_against_exact_fractions()
