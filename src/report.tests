@@ -298,11 +298,18 @@ fn expect_changes_follow_model(histories: [History], has_latest: Bool) {
     }
   }
 
-  if listed.is_empty() { (counts, listed) = (["no changes"], ["None."]) }
+  if listed.is_empty() { listed = ["None."] }
   if histories.all(history => history.then.tonight == history.now.tonight)
       and histories.any(history => history.now.tonight is not none) {
     listed.push("Tonight's readings are the same as in that report.")
+    counts.push("same readings")
   }
+
+  if counts.is_empty() { counts = ["no changes"] }
+
+  // Someone who reads only the subject isn't told that all is quiet when the list says more.
+  expect report.subject.ends_with("(no changes)")
+    == (section(report.summary, "Changes since then:") == ["None."])
 
   expect report.subject == "{plain.subject} ({counts.join(", ")})"
   expect report.summary.starts_with("{report.subject}\n")
