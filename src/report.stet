@@ -179,15 +179,16 @@ fn subject(rows: [Row], run: Run) -> Text {
 // A known fault isn't news, so it's neither counted nor listed.
 const listed_changes: List<Change> = [:new, :changed, :moved, :cleared, :gone]
 
-// Returns the end of the subject, such as " (1 new, 2 cleared)".
-fn count_changes(notes: [Note]) -> Text {
-  var counts = List<Text>()
+// Returns the end of the subject, such as " (1 new, 2 cleared)" or " (same readings)".
+fn sum_up_changes(news: Changes) -> Text {
+  var parts = List<Text>()
   for change in listed_changes {
-    total = notes.count(note => note.change == change)
-    if total > 0 { counts.push("{total} {change.name}") }
+    total = news.notes.count(note => note.change == change)
+    if total > 0 { parts.push("{total} {change.name}") }
   }
 
-  if counts.is_empty() { " (no changes)" } else { " ({counts.join(", ")})" }
+  if news.has_same_readings { parts.push("same readings") }
+  if parts.is_empty() { " (no changes)" } else { " ({parts.join(", ")})" }
 }
 
 fn describe_run(run: Run) -> Text {
@@ -311,7 +312,7 @@ pub fn write(rows: [Row], run: Run, news: Changes? = none) -> Report {
   require if news is some(given) { given.notes.size >= rows.size }
   claim is_csv_of(result.csv, rows, news)
   claim result.subject
-    == subject(rows, run) + (if news is some(given) { count_changes(given.notes) } else { "" })
+    == subject(rows, run) + (if news is some(given) { sum_up_changes(given) } else { "" })
 
   // The summary starts with the subject, and has each list unless the CSV has nothing for it.
   claim result.summary
@@ -325,7 +326,7 @@ pub fn write(rows: [Row], run: Run, news: Changes? = none) -> Report {
       + (if marked(rows, "missing").is_empty() { "" } else { "\nMissing:\n{list_missing(rows)}" })
 
   var headline = subject(rows, run)
-  if news is some(given) { headline.add(count_changes(given.notes)) }
+  if news is some(given) { headline.add(sum_up_changes(given)) }
 
   var summary = "{headline}\n\n{describe_run(run)}"
   if news is some(given) { summary.add("\n{list_changes(given)}") }
