@@ -51,7 +51,7 @@ test "a name can't add lines or terminal codes to the summary" {
 test "the lines around a very long name are still lined up" {
   long = "L".repeat(61)
   lines: [List<Text>] = [["A", "1"], ["BCD", "2"], [long, "3"], ["EF", "4"], ["G", "5"]]
-  expect lay_out(lines, []) == "A    1\nBCD  2\n{long}  3\nEF  4\nG   5\n"
+  expect lay_out(lines, []) == "A    1\nBCD  2\n{long}  3\nEF   4\nG    5\n"
 }
 
 test "the longest reason is lined up with the others" {
