@@ -220,6 +220,60 @@ test "a line of the summary isn't much longer than what it says" (elements: [Lis
   expect_lists_agree(report)
 }
 
+// A flagged or missing element, whose name and ratio may each be on either side of 60 bytes.
+data Sized { is_missing: Bool, name: Length, ratio: Length }
+
+table Length | bytes: Size {
+  short      | 4
+  medium     | 20
+  at_limit   | 60
+  too_long   | 61
+}
+
+fn has_long_cell(cells: [Str]) -> Bool { cells[..cells.size - 1].any(entry => entry.size > 60) }
+
+// Lays a list's cells out again by the ticket's rule, and expects the same lines.
+fn expect_lined_up(lines: [Str], number_columns: [Int]) {
+  rows =
+    lines.map(line => line.split_text("  ").map(part => part.trim()).filter(part => part != ""))
+  short_rows = rows.filter(cells => not has_long_cell(cells))
+  for at, cells in rows {
+    padded = List.filled_by(cells.size, column => {
+      widest = short_rows.map(other => other[column].size).max() else 0
+      width = if has_long_cell(cells) { 0 } else { widest }
+      if number_columns.has(column) {
+        cells[column].pad_start(width)
+      } else {
+        cells[column].pad_end(width)
+      }
+    })
+
+    expect lines[at] == padded.join("  ").trim_end()
+  }
+}
+
+test "every list is lined up as if its long lines weren't there" (elements: [Sized]) {
+  var baseline = "element,amplitude,phase\n", tonight = "element,amplitude,phase\n"
+  for index, element in elements {
+    name = "E{index}".pad_end(element.name.bytes, 'x')
+    baseline.add("{name},1,0\n")
+    if not element.is_missing { tonight.add("{name},1e{element.ratio.bytes - 1},90\n") }
+  }
+
+  rows = rows_for(baseline, tonight)
+  news = changes.since(earlier.Earlier { source: :no_report }, rows, usual_limits())
+  report = write(rows, usual_run(), news)
+  expect_lists_agree(report)
+  for list in report.summary.split_text("\n\n")[2..] {
+    lines = list.lines()
+    if lines[0] == "Flagged:" {
+      expect_lined_up(lines[1..], [1, 2])
+    } else {
+      expect_lined_up(lines[1..], [])
+    }
+  }
+}
+
 // An element in the earlier report, in a later one and tonight. Its baseline may differ too.
 data History { then: Element, latest: Element, now: Element }
 
