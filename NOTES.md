@@ -44,8 +44,8 @@ None.
 - If the baseline's amplitude is 0, the ratio is left blank, and the amplitude is flagged unless
   tonight's is 0 too.
 - Rows follow the baseline's order, and then come the elements that only tonight's file has.
-- In the summary, a line with a name or a number of over 60 bytes is written in full, but isn't
-  lined up.
+- In the summary's lists, a line with a name or a number of over 60 bytes is written in full and in
+  its place, but isn't lined up. The other lines and the headings are, as if it weren't there.
 - In the CSV, a name that a spreadsheet would run as a formula gets a ' before it.
 - Dates and times are in UTC. Runs in the same second get archive folders that end in -2, -3 and so
   on.

@@ -204,20 +204,30 @@ fn describe_run(run: Run) -> Text {
   unicode.format_table(if run.is_preview { lines[1..] } else { lines }, [])
 }
 
-// Lines up the columns of a list. A line with a very long cell stands alone, so the lines before
-// and after it are lined up separately. The last cell is the reason, which is never padded, so its
-// length doesn't count.
+// The last cell is the reason, which is never padded, so its length doesn't count.
+fn is_too_wide(line: [Text]) -> Bool {
+  line[..line.size - 1].any(entry => entry.size > max_aligned_bytes)
+}
+
+// Lines up the columns of a list. A line that's too wide keeps its place, and the others are lined
+// up as if it weren't there.
 fn lay_out(lines: [List<Text>], alignments: [unicode.Align]) -> Text {
-  var text = "", start = 0
-  for at, line in lines {
-    if line[..line.size - 1].any(entry => entry.size > max_aligned_bytes) {
-      text.add(unicode.format_table(lines[start..at], alignments))
+  // This saves copying the list, which may have a million lines.
+  if not lines.any(line => is_too_wide(line)) { return unicode.format_table(lines, alignments) }
+
+  aligned = unicode.format_table(lines.filter(line => not is_too_wide(line)), alignments)
+  var text = "", rest = aligned[..]
+  for line in lines {
+    if is_too_wide(line) {
       text.add(unicode.format_table([line], alignments))
-      start = at + 1
+    } else {
+      (next, some(after)) = rest.cut('\n') else panic("the table has a line for each row")
+      text.add("{next}\n")
+      rest = after
     }
   }
 
-  text + unicode.format_table(lines[start..], alignments)
+  text
 }
 
 fn show_phase_change(change: Number, phase_places: PhasePlaces?) -> Text {
