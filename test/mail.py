@@ -244,6 +244,27 @@ def test_every_address_refused():
     assert done.stdout == "" and relay.mail is None
 
 
+def test_exit_code_101_does_not_tell_whether_the_mail_went():
+    def run_unprinted(program, archive):
+        relay = Relay("plain")
+        command = (
+            f"baseline.csv tonight.csv --phase-limit 5 --ratio-limit 1.25 --archive {archive}"
+            f" --from array@example.org --to ann@example.org --relay 127.0.0.1:{relay.port}"
+            " --security plain"
+        )
+        with open("/dev/full", "w") as full:
+            done = subprocess.run([program, *command.split()], stdout=full, stderr=subprocess.PIPE)
+        assert done.returncode == 101 and done.stderr, done
+        return relay.mail
+
+    assert run_unprinted(os.environ["PROGRAM"], "unprinted") is not None
+    assert len(list(pathlib.Path("unprinted").glob("*/mailed"))) == 1
+
+    without_helper = shutil.copy(os.environ["PROGRAM"], "./without-helper")
+    assert run_unprinted(without_helper, "unstarted") is None
+    assert not os.path.exists("unstarted")
+
+
 def write_calibration(name, readings):
     rows = (f"{element},{amplitude},{phase}\n" for element, (amplitude, phase) in readings.items())
     pathlib.Path(name).write_text(HEADER + "".join(rows))
@@ -465,6 +486,7 @@ test_one_bad_address_does_not_stop_the_rest()
 test_first_address_refused()
 test_refusal_before_an_unconfirmed_mail()
 test_every_address_refused()
+test_exit_code_101_does_not_tell_whether_the_mail_went()
 test_no_earlier_csv_can_stop_the_mail()
 test_no_latest_csv_can_stop_the_mail()
 test_fault_comes_back_while_an_address_is_refused()
