@@ -46,7 +46,8 @@ None.
 - Rows follow the baseline's order, and then come the elements that only tonight's file has.
 - In the summary's lists, a line with a name or a number of over 60 bytes is written in full and in
   its place, but isn't lined up. The other lines and the headings are, as if it weren't there.
-- In the CSV, a name that a spreadsheet would run as a formula gets a ' before it.
+- In the CSV, a name gets a ' wherever a spreadsheet could take what follows for a formula: at its
+  start, or inside it after a comma, a semicolon or a tab. So `(3,-2)` is written `(3,'-2)`.
 - Dates and times are in UTC. Runs in the same second get archive folders that end in -2, -3 and so
   on.
 - A run that fails while it's archiving may leave a folder with no summary.txt. It wasn't mailed.
