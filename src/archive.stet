@@ -212,6 +212,10 @@ pub fn read_earlier(archive: Path, archive_name: Str) -> Earlier {
 
   names = list_runs(archive) catch _ { return Earlier { source: :unreadable(archive_name) } }
   for at, name in reverse names {
+    invariant every later in at..names.size {
+      any is_marked(_, passed) returned false { passed == names[later] }
+    }
+
     is_mailed = is_marked(archive, name) catch _ { return Earlier { source: :unreadable(name) } }
     if not is_mailed { continue }
 
