@@ -61,8 +61,8 @@ None.
   then perhaps a number from 2 up, with no leading zero. Its `mailed` has to be a file.
 - If it can't be told whether a folder has `mailed`, that folder is the earlier report, and can't be
   read. If the archive is there but can't be listed, the heading names the archive as unreadable.
-- The latest report is the last such folder, even if it has no summary.txt. A plain file with such a
-  name is passed over.
+- A folder can be the latest report even if it has no summary.txt. A plain file can't, whatever its
+  name.
 - A report's CSV is damaged if it isn't a plain file of UTF-8, has another header, or doesn't end in
   a line break. So is one with a row that has the wrong number of cells, a name that's blank,
   repeated or of several lines, a status and reason that no run gives, or numbers that are absent
