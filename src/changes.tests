@@ -1,5 +1,4 @@
-import ./calibration
-import ./samples { usual_limits }
+import ./samples { rows_for, usual_limits }
 
 fn verdicts_of(rows: Str) -> Verdicts { earlier.parse("{wording.csv_header.join(",")}\n{rows}\n") }
 
@@ -10,13 +9,7 @@ fn changes_for(
   earlier_rows: Str,
   latest_rows: Str? = none,
 ) -> Changes {
-  header = "element,amplitude,phase\n"
-  rows = comparison.compare(
-    calibration.parse(header + baseline),
-    calibration.parse(header + tonight),
-    usual_limits(),
-  )
-
+  rows = rows_for(baseline, tonight)
   verdicts = verdicts_of(earlier_rows)
   latest = if latest_rows is some(given) { verdicts_of(given) } else { none }
   since(Earlier { source: :readable("then"), verdicts, latest }, rows, usual_limits())

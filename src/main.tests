@@ -5,14 +5,21 @@ import time
 import server/scenarios {
   CommandResult, checkpoint, mail_relay_address, set_peer, read_file, run_command, write_file,
 }
-import ./samples { baseline_file, expected_csv, expected_summary, tonight_file }
+import ./samples { baseline_rows, calibration_file, expected_csv, expected_summary, tonight_rows }
 import ./scripted_relay { Answer, Script, relay_address }
 
 const usual_options = "--phase-limit 5 --ratio-limit 1.25 --archive reports"
 const first_run = "2027-01-07T030000Z"
 
+fn write_calibrations(baseline: Str, tonight: Str) {
+  write_file("baseline.csv", calibration_file(baseline))
+  write_file("tonight.csv", calibration_file(tonight))
+}
+
 fn with_tool(settings: [Str] = [], scene: fn()) {
-  files: [(Str, [u8])] = [("baseline.csv", baseline_file), ("tonight.csv", tonight_file)]
+  baseline = calibration_file(baseline_rows)
+  tonight = calibration_file(tonight_rows)
+  files: [(Str, [u8])] = [("baseline.csv", baseline), ("tonight.csv", tonight)]
   scenarios.run(main, autostart: false, settings: settings, files: files, () => {
     _ = mail_relay_address("smtp")
     night = time.parse("2027-01-07T03:00:00Z") else panic("that's a time")
@@ -29,6 +36,10 @@ fn run_tool(options: Str = "") -> CommandResult {
 
 fn failure(exit_code: Int, message: Str) -> CommandResult {
   CommandResult { exit_code, stderr: "drift-mailer: {message}\n" }
+}
+
+fn mail_failure(exit_code: Int, problem: Str) -> CommandResult {
+  failure(exit_code, "the report is archived as {first_run}, but {problem}")
 }
 
 fn expect_archived(name: Str) {
@@ -110,7 +121,7 @@ test "a report that the relay refuses is still archived" with scenarios {
   with_tool(() => {
     set_peer("smtp", :status(451))
     problem = "wasn't mailed: the relay answered 451 as the scene has it"
-    expect run_tool() == failure(4, "the report is archived as {first_run}, but {problem}")
+    expect run_tool() == mail_failure(4, problem)
     expect_archived(first_run)
   })
 }
@@ -119,7 +130,7 @@ test "a mail that the relay doesn't confirm isn't called a success" with scenari
   with_tool(() => {
     set_peer("smtp", :drop)
     problem = "may not have been mailed: the relay closed the connection"
-    expect run_tool() == failure(5, "the report is archived as {first_run}, but {problem}")
+    expect run_tool() == mail_failure(5, problem)
   })
 }
 
@@ -127,7 +138,7 @@ test "recipients that the relay refused are named" with scenarios {
   with_tool(() => {
     Relay.send.answer_next(:ended(:partly_accepted("bob@example.org (550 no such user)")))
     problem = "was mailed to everyone but bob@example.org (550 no such user)"
-    expect run_tool() == failure(5, "the report is archived as {first_run}, but {problem}")
+    expect run_tool() == mail_failure(5, problem)
   })
 }
 
@@ -144,10 +155,6 @@ fn run_against(script: Script) -> (CommandResult, List<Text>) {
 
   expect_archived(first_run)
   (outcome, delivered_to)
-}
-
-fn mail_failure(exit_code: Int, problem: Str) -> CommandResult {
-  failure(exit_code, "the report is archived as {first_run}, but {problem}")
 }
 
 test "a relay that refuses every engineer hasn't been sent the report" with scenarios {
@@ -338,10 +345,10 @@ test "whatever fails, the password isn't printed or archived" with scenarios {
 
 test "says what's wrong with a file" with scenarios {
   with_tool(() => {
-    write_file("tonight.csv", "element,amplitude,phase\nA1,1,0\n,1,0\n")
+    write_calibrations(baseline_rows, "A1,1,0\n,1,0\n")
     expect run_tool() == failure(2, "tonight.csv: line 3: the element has no name")
 
-    write_file("tonight.csv", "element,amplitude,phase\nA1,1\n")
+    write_calibrations(baseline_rows, "A1,1\n")
     expect run_tool()
       == failure(2, "tonight.csv: a row has a different number of cells than the header, on line 2")
 
@@ -350,30 +357,28 @@ test "says what's wrong with a file" with scenarios {
   })
 }
 
-fn run_on(baseline: Str, tonight: Str) -> CommandResult {
-  write_file("baseline.csv", baseline)
-  write_file("tonight.csv", tonight)
-  run_tool()
-}
-
-const two_elements = "element,amplitude,phase\nA1,1,10\nA2,1,20\n"
+const two_elements = "A1,1,10\nA2,1,20\n"
 const spans_lines = "a cell can't span lines (look for a lone \", such as a ditto mark)"
 
 test "ditto marks can't make an element vanish" with scenarios {
   with_tool(() => {
     start = "element,amplitude,phase,note\nA1,1,10,new cable\nA2,1,20,\"\n"
-    expect run_on("{start}A3,1,30,\"\nA4,1,40,\n", "{start}A3,0,130,\"\nA4,1,40,\n")
-      == failure(2, "baseline.csv: line 3: {spans_lines}")
+    write_file("baseline.csv", "{start}A3,1,30,\"\nA4,1,40,\n")
+    write_file("tonight.csv", "{start}A3,0,130,\"\nA4,1,40,\n")
+    expect run_tool() == failure(2, "baseline.csv: line 3: {spans_lines}")
   })
 }
 
 test "a note may have quotes and commas, but only one line" with scenarios {
   with_tool(() => {
+    write_file("baseline.csv", calibration_file(two_elements))
     two_lines = "element,amplitude,phase,note\r\nA1,1,10,\"new\r\ncable\"\r\nA2,1,20,\r\n"
-    expect run_on(two_elements, two_lines) == failure(2, "tonight.csv: line 2: {spans_lines}")
+    write_file("tonight.csv", two_lines)
+    expect run_tool() == failure(2, "tonight.csv: line 2: {spans_lines}")
 
     quoted = "element,amplitude,phase,note\n" + `A1,1,10,"6"" cable, new"` + "\n" + `A2,1,20,""""`
-    outcome = run_on(two_elements, quoted)
+    write_file("tonight.csv", quoted)
+    outcome = run_tool()
     expect outcome.exit_code == 0 and outcome.stdout.contains(": 0 flagged, 0 missing, 2 ok\n")
   })
 }
@@ -385,7 +390,8 @@ fn archived_rows() -> List<Text> {
 
 test "one NaN doesn't stop the report" with scenarios {
   with_tool(() => {
-    outcome = run_on(two_elements, "element,amplitude,phase\nA1,NaN,NaN\nA2,1,60\n")
+    write_calibrations(two_elements, "A1,NaN,NaN\nA2,1,60\n")
+    outcome = run_tool()
     expect outcome.exit_code == 0 and outcome.stdout.contains(": 1 flagged, 1 missing, 0 ok\n")
     expect outcome.stdout.contains("\nMissing:\nA1  no usable reading in tonight's file\n")
     expect archived_rows() == [
@@ -397,11 +403,8 @@ test "one NaN doesn't stop the report" with scenarios {
 
 test "an element with no usable reading in either file still has its row" with scenarios {
   with_tool(() => {
-    outcome = run_on(
-      "element,amplitude,phase\nA1,,\nA2,1,n/a\n",
-      "element,amplitude,phase\nA3,inf,5\nA2,0,\nA1,1,10\n",
-    )
-
+    write_calibrations("A1,,\nA2,1,n/a\n", "A3,inf,5\nA2,0,\nA1,1,10\n")
+    outcome = run_tool()
     expect outcome.exit_code == 0 and outcome.stdout.contains(": 0 flagged, 3 missing, 0 ok\n")
     expect archived_rows() == [
       "A1,missing,no usable reading in the baseline,,1,,,10,",
@@ -414,12 +417,14 @@ test "an element with no usable reading in either file still has its row" with s
 test "an unusable reading doesn't excuse another mistake" with scenarios {
   with_tool(() => {
     negative = "the amplitude must be a number that's 0 or more (linear, not dB)"
-    expect run_on(two_elements, "element,amplitude,phase\nA1,NaN,10\nA2,-3,NaN\n")
-      == failure(2, "tonight.csv: line 3: {negative}")
-    expect run_on(two_elements, "element,amplitude,phase\nA1,NaN,NaN\nA2,1,20\nA1,1,10\n")
-      == failure(2, "tonight.csv: line 4: this element is on an earlier line too")
-    expect run_on("element,amplitude,phase\nA1,1,10\n", "element,amplitude,phase\nA1,,\n,NaN,NaN\n")
-      == failure(2, "tonight.csv: line 3: the element has no name")
+    write_calibrations(two_elements, "A1,NaN,10\nA2,-3,NaN\n")
+    expect run_tool() == failure(2, "tonight.csv: line 3: {negative}")
+
+    write_calibrations(two_elements, "A1,NaN,NaN\nA2,1,20\nA1,1,10\n")
+    expect run_tool() == failure(2, "tonight.csv: line 4: this element is on an earlier line too")
+
+    write_calibrations("A1,1,10\n", "A1,,\n,NaN,NaN\n")
+    expect run_tool() == failure(2, "tonight.csv: line 3: the element has no name")
   })
 }
 
@@ -463,25 +468,20 @@ test "a preview still refuses bad input" with scenarios {
   with_tool(() => {
     expect_refusal("--preview --ratio-limit 0.9", "must be at least 1")
     expect_refusal("--preview --user array", "--user needs a password in SMTP_PASSWORD")
-    write_file("tonight.csv", "element,amplitude,phase\n,1,0\n")
+    write_calibrations(baseline_rows, ",1,0\n")
     expect run_tool("--preview") == failure(2, "tonight.csv: line 2: the element has no name")
   })
 }
 
 const next_run = "2027-01-08T030000Z"
 
-// Runs the tool a day later, with this file as tonight's.
-fn run_next_night(tonight: Str, options: Str = "--changes") -> CommandResult {
-  scenarios.move_clock(24h)
-  write_file("tonight.csv", tonight)
-  run_tool(options)
-}
-
 test "the second night's mail says what has changed since the first" with scenarios {
   with_tool(() => {
     expect run_tool(each("", "--changes")).exit_code == 0
     since = checkpoint()
-    outcome = run_next_night("element,amplitude,phase\nA1,1,9\nA2,1,-172\nA3,0.9,20\nA5,2,0\n")
+    scenarios.move_clock(24h)
+    write_calibrations(baseline_rows, "A1,1,9\nA2,1,-172\nA3,0.9,20\nA5,2,0\n")
+    outcome = run_tool("--changes")
     subject =
       "Calibration drift 2027-01-08: 3 flagged, 1 missing, 1 ok (1 new, 1 moved, 1 cleared, 1 gone)"
 
@@ -506,15 +506,21 @@ test "the second night's mail says what has changed since the first" with scenar
 
 test "a fault that not everyone was told of is still new the next night" with scenarios {
   with_tool(() => {
-    expect run_on(two_elements, two_elements).exit_code == 0
-    turned = "element,amplitude,phase\nA1,1,30\nA2,1,20\n"
+    write_calibrations(two_elements, two_elements)
+    expect run_tool().exit_code == 0
+
+    scenarios.move_clock(24h)
+    write_calibrations(two_elements, "A1,1,30\nA2,1,20\n")
     outcome: relay.Outcome? =
       each(none, :partly_accepted("bob"), :not_sent("no"), :unconfirmed("no", none))
 
     if outcome is some(ended) { Relay.send.answer_next(:ended(ended)) }
-    _ = run_next_night(turned, if outcome is none { "--changes --preview" } else { "--changes" })
-    expect run_next_night(turned).stdout.contains("since {first_run}:\nA1  new  phase\n\n")
-    expect run_next_night(turned).stdout.contains(":\nNone.\nTonight's readings are the same")
+    _ = run_tool(if outcome is none { "--changes --preview" } else { "--changes" })
+
+    scenarios.move_clock(24h)
+    expect run_tool("--changes").stdout.contains("since {first_run}:\nA1  new  phase\n\n")
+    scenarios.move_clock(24h)
+    expect run_tool("--changes").stdout.contains(":\nNone.\nTonight's readings are the same")
   })
 }
 
@@ -653,11 +659,6 @@ test "--phase-places refuses anything but a whole number from 0 to 6" with scena
 }
 
 // The cases below came with the ticket for --changes and --preview.
-
-fn write_calibrations(baseline_rows: Str, tonight_rows: Str) {
-  write_file("baseline.csv", "element,amplitude,phase\n{baseline_rows}")
-  write_file("tonight.csv", "element,amplitude,phase\n{tonight_rows}")
-}
 
 fn write_report(folder: Str, rows: Str, more_headings: Str = "", is_mailed: Bool = true) {
   header = expected_csv.lines()[0]

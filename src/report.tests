@@ -1,14 +1,9 @@
-import ./calibration
 import ./samples {
-  baseline_file, expected_csv, expected_summary, reading, tonight_file, usual_limits,
-}
-
-fn rows_for(baseline: Str, tonight: Str) -> List<Row> {
-  comparison.compare(calibration.parse(baseline), calibration.parse(tonight), usual_limits())
+  baseline_rows, expected_csv, expected_summary, reading, rows_for, tonight_rows, usual_limits,
 }
 
 test "the CSV shows every kind of row" {
-  expect write_csv(rows_for(baseline_file, tonight_file)) == expected_csv
+  expect write_csv(rows_for(baseline_rows, tonight_rows)) == expected_csv
 }
 
 fn lost(element: Str) -> Row {
@@ -48,11 +43,11 @@ fn report_for(baseline: Str, tonight: Str) -> Report {
 fn summary_for(baseline: Str, tonight: Str) -> Text { report_for(baseline, tonight).summary }
 
 test "the summary lists the flagged and the missing" {
-  expect summary_for(baseline_file, tonight_file) == expected_summary
+  expect summary_for(baseline_rows, tonight_rows) == expected_summary
 }
 
 test "a quiet night's summary has no lists" {
-  summary = summary_for(baseline_file, baseline_file)
+  summary = summary_for(baseline_rows, baseline_rows)
   expect summary.starts_with("Calibration drift 2027-01-07: 0 flagged, 0 missing, 5 ok\n")
   expect summary.ends_with("up or down\n")
 }
@@ -79,8 +74,7 @@ test "the longest reason is lined up with the others" {
 // A crash can leave a block of zero bytes in a file. It joins the next name, and hides some rows.
 test "a block of zeros in tonight's file doesn't blow up the summary" {
   rows = List.filled_by(1000, index => "E{index},1,0\n").join("")
-  header = "element,amplitude,phase\n"
-  summary = summary_for(header + rows, "{header}{"\u{0}".repeat(4096)}E999,1,0\n")
+  summary = summary_for(rows, "{"\u{0}".repeat(4096)}E999,1,0\n")
   expect summary.size < 50_000
   expect summary.lines().has("E999  not in tonight's file")
 }
@@ -106,7 +100,7 @@ table Junk       | text: Str {
 }
 
 fn file_of(samples: [Sample?], damages: [Damage?] = []) -> Text {
-  var text = "element,amplitude,phase\n"
+  var text = ""
   for index, sample in samples {
     Sample { amplitude, phase, turns } = sample else continue
     degrees = phase + 360 * Int(turns)
@@ -221,7 +215,7 @@ data Listed { is_missing: Bool, name_width: Width, ratio_width: Width }
 type Width = Int where 0 <= it <= 999
 
 test "a line of the summary isn't much longer than what it says" (elements: [Listed]) {
-  var baseline = "element,amplitude,phase\n", tonight = "element,amplitude,phase\n"
+  var baseline = "", tonight = ""
   for index, element in elements {
     name = "E{index}{"x".repeat(element.name_width)}"
     baseline.add("{name},1,0\n")
@@ -266,7 +260,7 @@ fn expect_lined_up(lines: [Str], number_columns: [Int]) {
 }
 
 test "every list is lined up as if its long lines weren't there" (elements: [Sized]) {
-  var baseline = "element,amplitude,phase\n", tonight = "element,amplitude,phase\n"
+  var baseline = "", tonight = ""
   for index, element in elements {
     name = "E{index}".pad_end(element.name.bytes, 'x')
     baseline.add("{name},1,0\n")
@@ -441,7 +435,7 @@ test "--phase-places shows the nearest angles, and changes nothing else" (
   places: PhasePlaces,
   has_changes: Bool,
 ) {
-  var baseline = "element,amplitude,phase\n", tonight = "element,amplitude,phase\nB1,1,0\n"
+  var baseline = "", tonight = "B1,1,0\n"
   var angles = Map<Text, Text>()
   for index, element in elements {
     var phase = 90 * eighth_places * Int(element.quarters)

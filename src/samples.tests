@@ -1,5 +1,7 @@
 // Values that several modules' tests use.
 import smtp
+import ./calibration
+import ./comparison { Row }
 import ./drift { Limits, Reading }
 import ./number { Number }
 
@@ -15,9 +17,10 @@ pub fn reading(amplitude: Str, phase: Str) -> Reading {
 
 pub fn usual_limits() -> Limits { Limits { phase: number("5"), ratio: number("1.25") } }
 
-// Between them, these two files have every kind of row.
-pub const baseline_file = """
-  element,amplitude,phase
+pub fn calibration_file(rows: Str) -> Text { "element,amplitude,phase\n{rows}" }
+
+// Between them, these two calibrations give every kind of row in a report.
+pub const baseline_rows = """
   A1,1.00,359
   A2,1.00,175
   A3,0.90,20
@@ -26,8 +29,7 @@ pub const baseline_file = """
 
   """
 
-pub const tonight_file = """
-  element,amplitude,phase
+pub const tonight_rows = """
   B1,1.05,90
   A1,1.02,1.5
   A2,0.98,-172
@@ -35,6 +37,15 @@ pub const tonight_file = """
   A5,1,0
 
   """
+
+// Compares two calibrations, which are given without their headers.
+pub fn rows_for(baseline: Str, tonight: Str) -> List<Row> {
+  comparison.compare(
+    calibration.parse(calibration_file(baseline)),
+    calibration.parse(calibration_file(tonight)),
+    usual_limits(),
+  )
+}
 
 // The csv library quotes any row that has a minus sign, so that no cell can run as a formula.
 pub const expected_csv = """
