@@ -1,5 +1,5 @@
 import system { FakeDisk }
-import ./samples { expected_csv }
+import ./samples { expected_csv, sample_csv, write_report }
 
 with Fs, Disk, FileInfo, FileControl = FakeDisk.new()
 
@@ -7,35 +7,27 @@ const night = "2025-03-01T030000Z"
 const next_night = "2025-03-02T030000Z"
 const third_night = "2025-03-03T030000Z"
 
-// Its last row tells one report from another.
-fn csv_of(name: Str) -> Text { "{expected_csv}{name},ok,,1,1,1,0,0,0\r\n" }
-
-fn add_report(name: Str, is_mailed: Bool = true) {
-  Fs.write_file("reports/{name}/comparison.csv", csv_of(name))
-  if is_mailed { Fs.write_file("reports/{name}/mailed", "") }
-}
-
 fn read_reports() -> Earlier { read_earlier("reports", "reports") }
 
 fn readable(name: Str, latest: Text? = none) -> Earlier {
   Earlier {
     source: :readable(name),
-    verdicts: earlier.parse(csv_of(name)),
-    latest: if latest is some(later) { earlier.parse(csv_of(later)) } else { none },
+    verdicts: earlier.parse(sample_csv(name)),
+    latest: if latest is some(later) { earlier.parse(sample_csv(later)) } else { none },
   }
 }
 
 test "there's no earlier report until one is marked" {
   expect read_reports() == Earlier { source: :no_report }
-  add_report(night, is_mailed: false)
+  write_report(night, is_mailed: false)
   expect read_reports() == Earlier { source: :no_report }
   save_mark("reports", night)
   expect read_reports() == readable(night)
 }
 
 test "only a run's own folder counts" {
-  add_report(night)
-  add_report(
+  write_report(night)
+  write_report(
     each(
       "saved-copy",
       "2025-03-02",
@@ -59,14 +51,14 @@ test "only a run's own folder counts" {
 test "any name can be judged" (name: Text) { _ = is_run_name(name) }
 
 test "a file isn't a report, and a folder isn't a mark" {
-  add_report(night)
+  write_report(night)
   Fs.write_file(each("reports/{next_night}", "reports/{next_night}/mailed/note"), "")
   expect read_reports() == readable(night)
 }
 
 test "a folder's number may have any count of digits" {
   last = "{night}-1{"0".repeat(30)}"
-  for name in ["{night}-{"9".repeat(30)}", last, "{night}-2"] { add_report(name) }
+  for name in ["{night}-{"9".repeat(30)}", last, "{night}-2"] { write_report(name) }
   expect read_reports() == readable(last)
 }
 
@@ -82,7 +74,7 @@ fn PastRun.name(self) -> Text {
 test "the earlier report is the latest that was mailed, and only the last follows it" (
   runs: [PastRun],
 ) {
-  for run in runs { add_report(run.name(), run.is_mailed) }
+  for run in runs { write_report(run.name(), is_mailed: run.is_mailed) }
   mailed = runs.filter(run => run.is_mailed)
   latest = runs.max_by(run => (run.hour, run.attempt)).map(run => run.name())
   expect read_reports() == match mailed.max_by(run => (run.hour, run.attempt)) {
@@ -104,8 +96,8 @@ fn damage_csv(name: Str, damage: Damage) {
 }
 
 test "an older report never stands in for one that can't be read" {
-  add_report(night)
-  add_report(next_night)
+  write_report(night)
+  write_report(next_night)
   if each(true, false) {
     damage_csv(next_night, each(Damage.all))
   } else {
@@ -116,28 +108,28 @@ test "an older report never stands in for one that can't be read" {
 }
 
 test "a latest report that can't be read is ignored, and no other stands in" {
-  add_report(night)
-  for name in [next_night, third_night] { add_report(name, is_mailed: false) }
+  write_report(night)
+  for name in [next_night, third_night] { write_report(name, is_mailed: false) }
   damage_csv(third_night, each(Damage.all))
   expect read_reports() == readable(night)
 }
 
 test "only a run's own folder can be the latest report" {
-  add_report(night)
-  for name in [next_night, "saved-copy"] { add_report(name, is_mailed: false) }
+  write_report(night)
+  for name in [next_night, "saved-copy"] { write_report(name, is_mailed: false) }
   Fs.write_file("reports/{third_night}", "")
   expect read_reports() == readable(night, latest: next_night)
 }
 
 test "an archive that can't be listed isn't taken for an empty one" {
-  add_report(night)
+  write_report(night)
   Fs.denied.push("reports")
   expect read_reports() == Earlier { source: :unreadable("reports") }
 }
 
 test "whatever fails, no other report is read" {
-  add_report(night)
-  add_report(next_night)
+  write_report(night)
+  write_report(next_night)
   found = simulate(() => read_reports())
   expect found == readable(next_night)
     or found == Earlier { source: :unreadable(next_night) }
@@ -145,8 +137,8 @@ test "whatever fails, no other report is read" {
 }
 
 test "whatever fails, no other report is taken for the latest" {
-  add_report(night)
-  for name in [next_night, third_night] { add_report(name, is_mailed: false) }
+  write_report(night)
+  for name in [next_night, third_night] { write_report(name, is_mailed: false) }
   found = simulate(() => read_reports())
   expect found.latest is none or found == readable(night, latest: third_night)
 }

@@ -5,7 +5,10 @@ import time
 import server/scenarios {
   CommandResult, checkpoint, mail_relay_address, set_peer, read_file, run_command, write_file,
 }
-import ./samples { baseline_rows, calibration_file, expected_csv, expected_summary, tonight_rows }
+import ./samples {
+  baseline_rows, calibration_file, expected_csv, expected_summary, report_csv, tonight_rows,
+  write_report,
+}
 import ./scripted_relay { Answer, Script, relay_address }
 
 const usual_options = "--phase-limit 5 --ratio-limit 1.25 --archive reports"
@@ -660,13 +663,6 @@ test "--phase-places refuses anything but a whole number from 0 to 6" with scena
 
 // The cases below came with the ticket for --changes and --preview.
 
-fn write_report(folder: Str, rows: Str, more_headings: Str = "", is_mailed: Bool = true) {
-  header = expected_csv.lines()[0]
-  text = "{header}{more_headings}\n{rows}\n".replace("\n", "\r\n")
-  write_file("reports/{folder}/comparison.csv", text)
-  if is_mailed { write_file("reports/{folder}/mailed", "") }
-}
-
 fn expect_preview(counts: Str, lists: Str, options: Str = "--changes") {
   stdout = """
     Calibration drift preview: {counts}
@@ -839,7 +835,7 @@ test "a damaged report has no rows, and no older one stands in" with scenarios {
     write_report("2025-03-01T030000Z", "A1,flagged,phase,1,1,1,10,30,20\nA2,ok,,1,1,1,20,20,0")
     write_file(
       "reports/2025-03-02T030000Z/comparison.csv",
-      "{expected_csv.lines()[0]}\r\nA1,flagged,phase,1,1,1,10,30,20\r\nA2,ok",
+      report_csv("A1,flagged,phase,1,1,1,10,30,20\nA2,ok").trim_end(),
     )
     write_file("reports/2025-03-02T030000Z/mailed", "")
     lists = """
@@ -1139,7 +1135,7 @@ test "a latest report that's damaged is ignored" with scenarios {
     write_report("2025-03-01T030000Z", a1_turned)
     write_file(
       "reports/2025-03-02T030000Z/comparison.csv",
-      "{expected_csv.lines()[0]}\r\nA1,ok,,1,1,1,0,1,1\r\nA2,ok",
+      report_csv("A1,ok,,1,1,1,0,1,1\nA2,ok").trim_end(),
     )
     lists = "Changes since 2025-03-01T030000Z:\nNone.\n\n{a1_flagged}"
     expect_preview("1 flagged, 0 missing, 1 ok (no changes)", lists)

@@ -1,4 +1,5 @@
-// Values that several modules' tests use.
+// Values and helpers that several modules' tests use.
+import io
 import smtp
 import ./calibration
 import ./comparison { Row }
@@ -79,3 +80,23 @@ pub const expected_summary = """
   B1  not in the baseline
 
   """
+
+pub fn report_csv(rows: Str, more_headings: Str = "") -> Text {
+  "{expected_csv.lines()[0]}{more_headings}\n{rows}\n".replace("\n", "\r\n")
+}
+
+// Its last row tells one folder's report from another's.
+pub fn sample_csv(folder: Str) -> Text { "{expected_csv}{folder},ok,,1,1,1,0,0,0\r\n" }
+
+// Puts a report in reports/, on a scene's disk or a fake one. Without `rows`, it has `sample_csv`.
+pub fn write_report(
+  folder: Str,
+  rows: Str? = none,
+  more_headings: Str = "",
+  is_mailed: Bool = true,
+) {
+  text = if rows is some(given) { report_csv(given, more_headings) } else { sample_csv(folder) }
+  io.make_folders("reports/{folder}")
+  io.save("reports/{folder}/comparison.csv", text)
+  if is_mailed { io.save("reports/{folder}/mailed", "") }
+}
