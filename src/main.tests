@@ -1,25 +1,26 @@
-// These tests run the real main on a simulated machine.
+// A scene runs the real main on a simulated machine. This file has the helpers that scenes share,
+// and a scene of the whole job. The others are in scenes/, in a file for each subject.
 import csv
 import tasks
 import time
 import server/scenarios {
-  CommandResult, checkpoint, mail_relay_address, set_peer, read_file, run_command, write_file,
+  CommandResult, checkpoint, mail_relay_address, read_file, run_command, set_peer, write_file,
 }
 import ./samples {
   baseline_rows, calibration_file, expected_csv, expected_summary, report_csv, tonight_rows,
   write_report,
 }
-import ./scripted_relay { Answer, Script, relay_address }
 
-const usual_options = "--phase-limit 5 --ratio-limit 1.25 --archive reports"
-const first_run = "2027-01-07T030000Z"
+pub const usual_options = "--phase-limit 5 --ratio-limit 1.25 --archive reports"
+pub const first_run = "2027-01-07T030000Z"
 
-fn write_calibrations(baseline: Str, tonight: Str) {
+pub fn write_calibrations(baseline: Str, tonight: Str) {
   write_file("baseline.csv", calibration_file(baseline))
   write_file("tonight.csv", calibration_file(tonight))
 }
 
-fn with_tool(settings: [Str] = [], scene: fn()) {
+// Runs a scene on a machine that has the sample calibrations, with its clock at `first_run`.
+pub fn with_tool(settings: [Str] = [], scene: fn()) {
   baseline = calibration_file(baseline_rows)
   tonight = calibration_file(tonight_rows)
   files: [(Str, [u8])] = [("baseline.csv", baseline), ("tonight.csv", tonight)]
@@ -31,23 +32,50 @@ fn with_tool(settings: [Str] = [], scene: fn()) {
   })
 }
 
-fn run_tool(options: Str = "") -> CommandResult {
+pub fn run_tool(options: Str = "") -> CommandResult {
   mail_options =
     "--from array@example.org --to ann@example.org --relay {mail_relay_address("smtp")}"
   run_command("baseline.csv tonight.csv {usual_options} {mail_options} {options}")
 }
 
-fn failure(exit_code: Int, message: Str) -> CommandResult {
+pub fn failure(exit_code: Int, message: Str) -> CommandResult {
   CommandResult { exit_code, stderr: "drift-mailer: {message}\n" }
 }
 
-fn mail_failure(exit_code: Int, problem: Str) -> CommandResult {
+pub fn mail_failure(exit_code: Int, problem: Str) -> CommandResult {
   failure(exit_code, "the report is archived as {first_run}, but {problem}")
 }
 
-fn expect_archived(name: Str) {
+pub fn expect_archived(name: Str) {
   expect read_file("reports/{name}/comparison.csv") == expected_csv
   expect read_file("reports/{name}/summary.txt") == expected_summary
+}
+
+pub fn expect_refusal(options: Str, message: Str) {
+  outcome = run_tool(options)
+  expect outcome.exit_code == 2 and outcome.stderr.contains(message)
+}
+
+// Returns every file on the disk with its contents, and every folder.
+pub fn disk_contents() -> (Map<Text, List<u8>>, Map<Text, Bool>) {
+  scenarios.main_host().edit_disk(disk => (disk.files, disk.folders))
+}
+
+// Expects a preview with these counts in its first line, and these lists after the limits.
+pub fn expect_preview(counts: Str, lists: Str, options: Str = "--changes") {
+  stdout = """
+    Calibration drift preview: {counts}
+
+    Baseline:         baseline.csv
+    Tonight:          tonight.csv
+    Phase limit:      5 degrees either way
+    Amplitude limit:  a factor of 1.25 up or down
+
+    {lists}
+
+    """
+
+  expect run_tool("{options} --preview") == CommandResult { stdout }
 }
 
 test "archives the report, and mails it to each engineer" with scenarios {
@@ -66,283 +94,6 @@ test "archives the report, and mails it to each engineer" with scenarios {
     scenarios.power_loss()
     expect_archived(first_run)
     expect read_file("reports/{first_run}/mailed") == ""
-  })
-}
-
-test "a report that can't be marked as mailed is still a success" with scenarios {
-  with_tool(() => {
-    mark = "reports/{first_run}/mailed"
-    scenarios.main_host().edit_disk(disk => disk.denied.push(mark))
-    problem = "the report was mailed, but can't be marked as that: {mark}: access is denied"
-    expect run_tool() == CommandResult {
-      stdout: "{expected_summary}\nArchived as {first_run}. Mailed to 1 recipient.\n",
-      stderr: "drift-mailer: {problem}\n",
-    }
-
-    expect read_file(mark) is none
-  })
-}
-
-test "an earlier report is left alone" with scenarios {
-  with_tool(() => {
-    write_file("reports/{first_run}/summary.txt", "earlier")
-    expect run_tool().exit_code == 0
-    expect read_file("reports/{first_run}/summary.txt") == "earlier"
-    expect_archived("{first_run}-2")
-  })
-}
-
-fn archived_name(outcome: CommandResult) -> Text {
-  expect outcome.exit_code == 0
-  (_, some(rest)) = outcome.stdout.cut_text("Archived as ") else panic("it names the report")
-  rest.cut('.').0
-}
-
-test "runs at the same time each keep their own report" with scenarios {
-  with_tool(() => {
-    outcomes = simulate(only: [], () => tasks.map_index(3, _ => run_tool()))
-    names = Set.of(outcomes.map(outcome => archived_name(outcome)))
-    expect names.size == 3
-    for name in names {
-      expect_archived(name)
-      expect read_file("reports/{name}/mailed") == ""
-    }
-  })
-}
-
-test "nothing is mailed if the disk is full" with scenarios {
-  with_tool(() => {
-    since = checkpoint()
-    scenarios.set_disk_fault(:full)
-    cause = "reports/{first_run}/comparison.csv: the disk is full"
-    expect run_tool() == failure(3, "the report can't be archived, so it wasn't mailed: {cause}")
-    expect since.outgoing_calls("MAIL").is_empty()
-  })
-}
-
-test "a report that the relay refuses is still archived" with scenarios {
-  with_tool(() => {
-    set_peer("smtp", :status(451))
-    problem = "wasn't mailed: the relay answered 451 as the scene has it"
-    expect run_tool() == mail_failure(4, problem)
-    expect_archived(first_run)
-  })
-}
-
-test "a mail that the relay doesn't confirm isn't called a success" with scenarios {
-  with_tool(() => {
-    set_peer("smtp", :drop)
-    problem = "may not have been mailed: the relay closed the connection"
-    expect run_tool() == mail_failure(5, problem)
-  })
-}
-
-test "recipients that the relay refused are named" with scenarios {
-  with_tool(() => {
-    Relay.send.answer_next(:ended(:partly_accepted("bob@example.org (550 no such user)")))
-    problem = "was mailed to everyone but bob@example.org (550 no such user)"
-    expect run_tool() == mail_failure(5, problem)
-  })
-}
-
-const engineers: List<Text> = ["ann@example.org", "bob@example.org", "cy@example.org"]
-
-// Mails all three engineers. Returns how the command ended, and whom the relay took the mail for.
-fn run_against(script: Script) -> (CommandResult, List<Text>) {
-  to = engineers.map(engineer => "--to {engineer}").join(" ")
-  mail_options = "--from array@example.org {to} --relay {relay_address} --security plain"
-  (delivered_to, outcome) = tasks.all(
-    () => scripted_relay.serve(script),
-    () => run_command("baseline.csv tonight.csv {usual_options} {mail_options}"),
-  )
-
-  expect_archived(first_run)
-  (outcome, delivered_to)
-}
-
-test "a relay that refuses every engineer hasn't been sent the report" with scenarios {
-  with_tool(() => {
-    answer = each(Answer.refuse, Answer.greylist)
-    script = Script { recipients: [answer, answer, answer], offers_pipelining: each(false, true) }
-    (outcome, delivered_to) = run_against(script)
-    expect outcome == mail_failure(4, "wasn't mailed: the relay answered {answer.reply}")
-    expect delivered_to.is_empty()
-  })
-}
-
-test "one refused engineer is named, and the others get the report" with scenarios {
-  with_tool(() => {
-    var script = Script {
-      recipients: [:accept, :accept, :accept],
-      offers_pipelining: each(false, true),
-    }
-
-    refused = each(0..3)
-    script.recipients[refused] = :refuse
-    (outcome, delivered_to) = run_against(script)
-    expect outcome == mail_failure(5, "was mailed to everyone but {engineers[refused]} (550 no)")
-    expect delivered_to == engineers.filter(engineer => engineer != engineers[refused])
-  })
-}
-
-test "a refused engineer is named even if the mail isn't confirmed" with scenarios {
-  with_tool(() => {
-    script = Script { recipients: [:accept, :no_such_user, :accept], message: :hang_up }
-    doubt = "may not have been mailed: the relay closed the connection"
-    refusal = "it certainly didn't go to bob@example.org (550 5.1.1 no such user)"
-    expect run_against(script).0 == mail_failure(5, "{doubt}; {refusal}")
-  })
-}
-
-test "a relay that accepts every engineer can still refuse the mail" with scenarios {
-  with_tool(() => {
-    script = Script { recipients: [:accept, :accept, :accept], message: :refuse }
-    expect run_against(script).0 == mail_failure(4, "wasn't mailed: the relay answered 550 no")
-  })
-}
-
-test "a relay that takes 4 minutes over each engineer still gets the mail" with scenarios {
-  with_tool(() => {
-    script = Script { recipients: [:accept, :accept, :accept], offers_pipelining: true, delay: 4m }
-    (outcome, delivered_to) = run_against(script)
-    expect outcome.exit_code == 0 and delivered_to == engineers
-  })
-}
-
-type SecondsAllowed = Int where 0 <= it < 600
-
-test "a relay that gives each reply within 10 minutes gets the mail" (
-  seconds: SecondsAllowed,
-  offers_pipelining: Bool,
-) with scenarios {
-  with_tool(() => {
-    delay = Duration.from_seconds(seconds)
-    script = Script { recipients: [:accept, :accept, :accept], offers_pipelining, delay }
-    (outcome, delivered_to) = run_against(script)
-    expect outcome.exit_code == 0 and delivered_to == engineers
-  })
-}
-
-test "a relay that takes longer than that is given up on" with scenarios {
-  with_tool(() => {
-    script = Script { recipients: [:accept, :accept, :accept], delay: 601s }
-    expect run_against(script).0 == mail_failure(4, "wasn't mailed: the peer timed out")
-  })
-}
-
-// Checks that the command says no more and no less than is known about who has the report.
-fn expect_truthful(script: Script) {
-  (outcome, delivered_to) = run_against(script)
-  left_out = engineers.filter(engineer => not delivered_to.has(engineer))
-  expect (read_file("reports/{first_run}/mailed") is not none) == left_out.is_empty()
-  if left_out.is_empty() {
-    expect outcome.exit_code == 0 and outcome.stdout.ends_with("Mailed to 3 recipients.\n")
-    return
-  }
-
-  expect outcome.stdout == ""
-  if not delivered_to.is_empty() {
-    expect outcome.exit_code == 5 and outcome.stderr.contains("was mailed to everyone but")
-    expect engineers.filter(engineer => outcome.stderr.contains(engineer)) == left_out
-  } else if script.message is :garble | :hang_up {
-    expect outcome.exit_code == 5 and outcome.stderr.contains("may not have been mailed")
-  } else {
-    expect outcome.exit_code == 4 and outcome.stderr.contains("wasn't mailed")
-  }
-}
-
-test "says who has the report, however the relay answers for each" (
-  answers: [Answer; 3],
-  offers_pipelining: Bool,
-) with scenarios {
-  with_tool(() => expect_truthful(Script { recipients: answers, offers_pipelining }))
-}
-
-test "says who has the report, however the relay answers the mail" with scenarios {
-  with_tool(() => {
-    first = each(Answer.accept, Answer.refuse)
-    expect_truthful(Script { recipients: [first, :accept, :forward], message: each(Answer.all) })
-  })
-}
-
-test "whether or not the mail is confirmed, the same refusals are named" (
-  answers: [Answer; 3],
-  offers_pipelining: Bool,
-  is_garbled: Bool,
-) with scenarios {
-  with_tool(() => {
-    script = Script { recipients: answers, offers_pipelining }
-    (confirmed, delivered_to) = run_against(script)
-    (unconfirmed, _) =
-      run_against(Script { ..script, message: if is_garbled { :garble } else { :hang_up } })
-
-    if delivered_to.is_empty() {
-      expect unconfirmed.exit_code == 4
-      return
-    }
-
-    expect unconfirmed.exit_code == 5 and unconfirmed.stderr.contains("may not have been mailed")
-    expect unconfirmed.stderr.cut_text("; it certainly didn't go to ").1
-      == confirmed.stderr.cut_text("mailed to everyone but ").1
-  })
-}
-
-test "nothing is mailed if the relay doesn't accept the sender" with scenarios {
-  with_tool(() => {
-    expect_truthful(Script {
-      recipients: [:accept, :accept, :accept],
-      sender: each(Answer.greylist, Answer.refuse, Answer.garble, Answer.hang_up),
-      offers_pipelining: each(false, true),
-    })
-  })
-}
-
-test "whatever fails, what was mailed is in the archive" with scenarios {
-  with_tool(() => {
-    since = checkpoint()
-    outcome = simulate(() => run_tool())
-    scenarios.power_loss()
-
-    mails = since.outgoing_calls("MAIL").size
-    expect mails <= 1
-    if outcome.exit_code == 0 { expect mails == 1 }
-    if read_file("reports/{first_run}/mailed") is not none { expect mails == 1 }
-    if mails == 1 {
-      expect scenarios.count_files_containing(expected_csv) == 1
-      expect scenarios.count_files_containing("B1  not in the baseline\n") == 1
-    }
-  })
-}
-
-test "whatever fails, earlier reports stay, and a summary has its CSV" with scenarios {
-  with_tool(() => {
-    files = ["reports/{first_run}/comparison.csv", "reports/{first_run}/summary.txt"]
-    for file in files { write_file(file, "earlier") }
-    _ = simulate(() => run_tool())
-    scenarios.power_loss()
-
-    for file in files { expect read_file(file) == "earlier" }
-    if scenarios.count_files_containing("B1  not in the baseline\n") > 0 {
-      expect scenarios.count_files_containing(expected_csv) == 1
-    }
-  })
-}
-
-test "the password isn't printed, archived or mailed" with scenarios {
-  with_tool(settings: ["SMTP_PASSWORD=swordfish"], () => {
-    since = checkpoint()
-    outcome = run_tool("--user array")
-    expect outcome.exit_code == 0 and not (outcome.stdout + outcome.stderr).contains("swordfish")
-    expect since.places_reached("swordfish").is_empty()
-    expect scenarios.count_files_containing("swordfish") == 0
-  })
-}
-
-test "whatever fails, the password isn't printed or archived" with scenarios {
-  with_tool(settings: ["SMTP_PASSWORD=swordfish"], () => {
-    outcome = simulate(() => run_tool("--user array"))
-    expect not (outcome.stdout + outcome.stderr).contains("swordfish")
-    expect scenarios.count_files_containing("swordfish") == 0
   })
 }
 
@@ -431,11 +182,6 @@ test "an unusable reading doesn't excuse another mistake" with scenarios {
   })
 }
 
-fn expect_refusal(options: Str, message: Str) {
-  outcome = run_tool(options)
-  expect outcome.exit_code == 2 and outcome.stderr.contains(message)
-}
-
 test "refuses options that make no sense" with scenarios {
   with_tool(() => {
     expect_refusal("--phase-limit -1", "can't be negative")
@@ -445,11 +191,6 @@ test "refuses options that make no sense" with scenarios {
     expect_refusal("--user array", "--user needs a password in SMTP_PASSWORD")
     expect_refusal("--user array --security plain", "--user needs an encrypted connection")
   })
-}
-
-// Returns every file on the disk with its contents, and every folder.
-fn disk_contents() -> (Map<Text, List<u8>>, Map<Text, Bool>) {
-  scenarios.main_host().edit_disk(disk => (disk.files, disk.folders))
 }
 
 test "a preview prints just the summary, and writes and sends nothing" with scenarios {
@@ -662,22 +403,6 @@ test "--phase-places refuses anything but a whole number from 0 to 6" with scena
 }
 
 // The cases below came with the ticket for --changes and --preview.
-
-fn expect_preview(counts: Str, lists: Str, options: Str = "--changes") {
-  stdout = """
-    Calibration drift preview: {counts}
-
-    Baseline:         baseline.csv
-    Tonight:          tonight.csv
-    Phase limit:      5 degrees either way
-    Amplitude limit:  a factor of 1.25 up or down
-
-    {lists}
-
-    """
-
-  expect run_tool("{options} --preview") == CommandResult { stdout }
-}
 
 test "each kind of change is counted and listed" with scenarios {
   with_tool(() => {

@@ -1,0 +1,21 @@
+// Keeping the relay's password out of what's printed, archived and mailed.
+import server/scenarios { checkpoint }
+import ../main { run_tool, with_tool }
+
+test "the password isn't printed, archived or mailed" with scenarios {
+  with_tool(settings: ["SMTP_PASSWORD=swordfish"], () => {
+    since = checkpoint()
+    outcome = run_tool("--user array")
+    expect outcome.exit_code == 0 and not (outcome.stdout + outcome.stderr).contains("swordfish")
+    expect since.places_reached("swordfish").is_empty()
+    expect scenarios.count_files_containing("swordfish") == 0
+  })
+}
+
+test "whatever fails, the password isn't printed or archived" with scenarios {
+  with_tool(settings: ["SMTP_PASSWORD=swordfish"], () => {
+    outcome = simulate(() => run_tool("--user array"))
+    expect not (outcome.stdout + outcome.stderr).contains("swordfish")
+    expect scenarios.count_files_containing("swordfish") == 0
+  })
+}
