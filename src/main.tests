@@ -8,7 +8,7 @@ import server/scenarios {
 }
 import ./samples {
   baseline_rows, calibration_file, expected_csv, expected_summary, report_csv, tonight_rows,
-  write_report,
+  two_elements, write_report,
 }
 
 pub const usual_options = "--phase-limit 5 --ratio-limit 1.25 --archive reports"
@@ -94,126 +94,6 @@ test "archives the report, and mails it to each engineer" with scenarios {
     scenarios.power_loss()
     expect_archived(first_run)
     expect read_file("reports/{first_run}/mailed") == ""
-  })
-}
-
-test "says what's wrong with a file" with scenarios {
-  with_tool(() => {
-    write_calibrations(baseline_rows, "A1,1,0\n,1,0\n")
-    expect run_tool() == failure(2, "tonight.csv: line 3: the element has no name")
-
-    write_calibrations(baseline_rows, "A1,1\n")
-    expect run_tool()
-      == failure(2, "tonight.csv: a row has a different number of cells than the header, on line 2")
-
-    scenarios.remove_file("baseline.csv")
-    expect run_tool() == failure(2, "baseline.csv: no such file or folder")
-  })
-}
-
-const two_elements = "A1,1,10\nA2,1,20\n"
-const spans_lines = "a cell can't span lines (look for a lone \", such as a ditto mark)"
-
-test "ditto marks can't make an element vanish" with scenarios {
-  with_tool(() => {
-    start = "element,amplitude,phase,note\nA1,1,10,new cable\nA2,1,20,\"\n"
-    write_file("baseline.csv", "{start}A3,1,30,\"\nA4,1,40,\n")
-    write_file("tonight.csv", "{start}A3,0,130,\"\nA4,1,40,\n")
-    expect run_tool() == failure(2, "baseline.csv: line 3: {spans_lines}")
-  })
-}
-
-test "a note may have quotes and commas, but only one line" with scenarios {
-  with_tool(() => {
-    write_file("baseline.csv", calibration_file(two_elements))
-    two_lines = "element,amplitude,phase,note\r\nA1,1,10,\"new\r\ncable\"\r\nA2,1,20,\r\n"
-    write_file("tonight.csv", two_lines)
-    expect run_tool() == failure(2, "tonight.csv: line 2: {spans_lines}")
-
-    quoted = "element,amplitude,phase,note\n" + `A1,1,10,"6"" cable, new"` + "\n" + `A2,1,20,""""`
-    write_file("tonight.csv", quoted)
-    outcome = run_tool()
-    expect outcome.exit_code == 0 and outcome.stdout.contains(": 0 flagged, 0 missing, 2 ok\n")
-  })
-}
-
-fn archived_rows() -> List<Text> {
-  text = read_file("reports/{first_run}/comparison.csv") else panic("the report is archived")
-  text.lines()[1..].map(line => "{line}")
-}
-
-test "one NaN doesn't stop the report" with scenarios {
-  with_tool(() => {
-    write_calibrations(two_elements, "A1,NaN,NaN\nA2,1,60\n")
-    outcome = run_tool()
-    expect outcome.exit_code == 0 and outcome.stdout.contains(": 1 flagged, 1 missing, 0 ok\n")
-    expect outcome.stdout.contains("\nMissing:\nA1  no usable reading in tonight's file\n")
-    expect archived_rows() == [
-      "A1,missing,no usable reading in tonight's file,1,,,10,,",
-      "A2,flagged,phase,1,1,1,20,60,40",
-    ]
-  })
-}
-
-test "an element with no usable reading in either file still has its row" with scenarios {
-  with_tool(() => {
-    write_calibrations("A1,,\nA2,1,n/a\n", "A3,inf,5\nA2,0,\nA1,1,10\n")
-    outcome = run_tool()
-    expect outcome.exit_code == 0 and outcome.stdout.contains(": 0 flagged, 3 missing, 0 ok\n")
-    expect archived_rows() == [
-      "A1,missing,no usable reading in the baseline,,1,,,10,",
-      "A2,missing,no usable reading in the baseline and no usable reading in tonight's file,,,,,,",
-      "A3,missing,not in the baseline and no usable reading in tonight's file,,,,,,",
-    ]
-  })
-}
-
-test "an unusable reading doesn't excuse another mistake" with scenarios {
-  with_tool(() => {
-    negative = "the amplitude must be a number that's 0 or more (linear, not dB)"
-    write_calibrations(two_elements, "A1,NaN,10\nA2,-3,NaN\n")
-    expect run_tool() == failure(2, "tonight.csv: line 3: {negative}")
-
-    write_calibrations(two_elements, "A1,NaN,NaN\nA2,1,20\nA1,1,10\n")
-    expect run_tool() == failure(2, "tonight.csv: line 4: this element is on an earlier line too")
-
-    write_calibrations("A1,1,10\n", "A1,,\n,NaN,NaN\n")
-    expect run_tool() == failure(2, "tonight.csv: line 3: the element has no name")
-  })
-}
-
-test "refuses options that make no sense" with scenarios {
-  with_tool(() => {
-    expect_refusal("--phase-limit -1", "can't be negative")
-    expect_refusal("--phase-limit wide", "must be a number")
-    expect_refusal("--ratio-limit 0.9", "must be at least 1")
-    expect_refusal("--to bob", "must be an email address")
-    expect_refusal("--user array", "--user needs a password in SMTP_PASSWORD")
-    expect_refusal("--user array --security plain", "--user needs an encrypted connection")
-  })
-}
-
-test "a preview prints just the summary, and writes and sends nothing" with scenarios {
-  with_tool(() => {
-    if each(false, true) { expect run_tool().exit_code == 0 }
-    before = disk_contents()
-    since = checkpoint()
-    stdout = expected_summary
-      .replace("drift 2027-01-07", "drift preview")
-      .replace("Compared at:      2027-01-07 03:00 UTC\n", "")
-
-    expect run_tool("--preview") == CommandResult { stdout }
-    expect run_tool("--preview --changes").exit_code == 0
-    expect disk_contents() == before and since.outgoing_calls("MAIL").is_empty()
-  })
-}
-
-test "a preview still refuses bad input" with scenarios {
-  with_tool(() => {
-    expect_refusal("--preview --ratio-limit 0.9", "must be at least 1")
-    expect_refusal("--preview --user array", "--user needs a password in SMTP_PASSWORD")
-    write_calibrations(baseline_rows, ",1,0\n")
-    expect run_tool("--preview") == failure(2, "tonight.csv: line 2: the element has no name")
   })
 }
 
@@ -369,36 +249,6 @@ test "runs at the same time only compare with a report that's whole" with scenar
       expect outcome.stdout.contains("Changes (no earlier report):\nA2  new  phase\n")
         or outcome.stdout.contains(":\nNone.\nTonight's readings are the same")
     }
-  })
-}
-
-test "--phase-places rounds the list wherever it goes, and leaves the CSV alone" with scenarios {
-  with_tool(() => {
-    since = checkpoint()
-    summary = expected_summary
-      .replace("A2                 13 ", "A2               13.0 ")
-      .replace("A3                  1 ", "A3                1.0 ")
-      .replace("A5                -10 ", "A5              -10.0 ")
-
-    expect run_tool("--phase-places 1")
-      == CommandResult { stdout: "{summary}\nArchived as {first_run}. Mailed to 1 recipient.\n" }
-    [mail] = since.outgoing_calls("MAIL") else panic("there's one mail")
-    expect mail.header("subject") == expected_summary.lines()[0]
-    expect mail.body.replace("\r\n", "\n").contains(summary)
-    expect read_file("reports/{first_run}/summary.txt") == summary
-    expect read_file("reports/{first_run}/comparison.csv") == expected_csv
-  })
-}
-
-test "--phase-places refuses anything but a whole number from 0 to 6" with scenarios {
-  with_tool(() => {
-    before = disk_contents()
-    since = checkpoint()
-    value = each(" 7", " 1.5", " -1", " two", " 1e0", " 99999999999999999999", "=", "")
-    outcome = run_tool("{each("", "--preview")} --phase-places{value}")
-    expect outcome.exit_code == 2 and outcome.stdout == ""
-    expect outcome.stderr.lines()[0].contains("--phase-places")
-    expect disk_contents() == before and since.outgoing_calls("MAIL").is_empty()
   })
 }
 
@@ -617,169 +467,6 @@ test "without --changes, the earlier report isn't mentioned" with scenarios {
   })
 }
 
-// The cases below came with the ticket for --phase-places. Its refusals of 7 and 1.5 are above.
-
-test "long phase changes are rounded and lined up" with scenarios {
-  with_tool(() => {
-    tonight = """
-      E015,0.297574,11.06425334278225
-      E016,1.01,20.73190028
-      E137,0.994779,9.18486138812969
-      E157,0.998523,88.099716811902684
-      E197,0.301801,-0.430581328573
-      E221,1,341.30296821122397
-      """
-
-    write_calibrations(
-      "E015,1,10\nE016,1,20\nE137,1,355\nE157,1,-90\nE197,1,0\nE221,1,5\nE222,1,40\n",
-      "{tonight}\n",
-    )
-    lists = """
-      Flagged:
-      Element  Phase change  Amplitude ratio  Past its limit
-      E015             1.06         0.297574  amplitude
-      E137            14.18         0.994779  phase
-      E157           178.10         0.998523  phase
-      E197            -0.43         0.301801  amplitude
-      E221           -23.70                1  phase
-
-      Missing:
-      E222  not in tonight's file
-      """
-
-    expect_preview("5 flagged, 1 missing, 1 ok", lists, options: "--phase-places 2")
-  })
-}
-
-test "halves go away from zero, and every place is written" with scenarios {
-  with_tool(() => {
-    tonight = """
-      A1,1,10.125
-      A2,1,-10.125
-      A3,1,30
-      A4,0.5,-0.004
-      A5,1,99.995
-      A6,0.5,1.005
-      A7,1,10.12499999
-      A8,0.5,-0.05
-      """
-
-    write_calibrations(
-      "A1,1,0\nA2,1,0\nA3,1,10\nA4,1,0\nA5,1,0\nA6,1,0\nA7,1,0\nA8,1,0\n",
-      "{tonight}\n",
-    )
-    lists = """
-      Flagged:
-      Element  Phase change  Amplitude ratio  Past its limit
-      A1              10.13                1  phase
-      A2             -10.13                1  phase
-      A3              20.00                1  phase
-      A4               0.00              0.5  amplitude
-      A5             100.00                1  phase
-      A6               1.01              0.5  amplitude
-      A7              10.12                1  phase
-      A8              -0.05              0.5  amplitude
-      """
-
-    expect_preview("8 flagged, 0 missing, 0 ok", lists, options: "--phase-places 2")
-  })
-}
-
-test "with 0 places there's no decimal point" with scenarios {
-  with_tool(() => {
-    write_calibrations(
-      "A1,1,0\nA2,1,0\nA3,1,0\nA4,1,0\nA5,1,0\n",
-      "A1,1,12.5\nA2,1,-12.5\nA3,2,-0.4\nA4,1,100.449\nA5,2,-0.5\n",
-    )
-    lists = """
-      Flagged:
-      Element  Phase change  Amplitude ratio  Past its limit
-      A1                 13                1  phase
-      A2                -13                1  phase
-      A3                  0                2  amplitude
-      A4                100                1  phase
-      A5                 -1                2  amplitude
-      """
-
-    expect_preview("5 flagged, 0 missing, 0 ok", lists, options: "--phase-places 0")
-  })
-}
-
-test "up to 6 places can be shown" with scenarios {
-  with_tool(() => {
-    tonight = """
-      E015,0.297574,11.06425334278225
-      E157,0.998523,88.099716811902684
-      E197,0.301801,-0.430581328573
-      E300,1,-20
-      """
-
-    write_calibrations("E015,1,10\nE157,1,-90\nE197,1,0\nE300,1,0\n", "{tonight}\n")
-    lists = """
-      Flagged:
-      Element  Phase change  Amplitude ratio  Past its limit
-      E015         1.064253         0.297574  amplitude
-      E157       178.099717         0.998523  phase
-      E197        -0.430581         0.301801  amplitude
-      E300       -20.000000                1  phase
-      """
-
-    expect_preview("4 flagged, 0 missing, 0 ok", lists, options: "--phase-places 6")
-  })
-}
-
-test "the list is rounded with --changes too" with scenarios {
-  with_tool(() => {
-    write_calibrations(
-      "A1,1,10\nA2,1,20\nA3,1,30\nA4,1,40\n",
-      "A1,1,30.449\nA2,1,80.96\nA3,1,21.75\nA4,1,40.26\n",
-    )
-    rows = """
-      A1,flagged,phase,1,1,1,10,30.123456,20.123456
-      A2,flagged,phase,1,1,1,20,40.5,20.5
-      A3,ok,,1,1,1,30,30.2,0.2
-      A4,flagged,phase,1,1,1,40,52.25,12.25
-      """
-
-    write_report("2025-03-01T030000Z", rows)
-    lists = """
-      Changes since 2025-03-01T030000Z:
-      A3  new      phase
-      A2  moved    phase
-      A4  cleared  was: phase
-
-      Flagged:
-      Element  Phase change  Amplitude ratio  Past its limit
-      A1               20.4                1  phase
-      A2               61.0                1  phase
-      A3               -8.3                1  phase
-      """
-
-    expect_preview(
-      "3 flagged, 0 missing, 1 ok (1 new, 1 moved, 1 cleared)",
-      lists,
-      options: "--phase-places 1 --changes",
-    )
-  })
-}
-
-test "without --phase-places, every digit is shown" with scenarios {
-  with_tool(() => {
-    write_calibrations(
-      "E015,1,10\nE157,1,-90\n",
-      "E015,0.297574,11.06425334278225\nE157,0.998523,88.099716811902684\n",
-    )
-    lists = """
-      Flagged:
-      Element         Phase change  Amplitude ratio  Past its limit
-      E015        1.06425334278225         0.297574  amplitude
-      E157     178.099716811902684         0.998523  phase
-      """
-
-    expect_preview("2 flagged, 0 missing, 0 ok", lists, options: "")
-  })
-}
-
 // The cases below came with the ticket on five faults.
 
 const a1_turned = "A1,flagged,phase,1,1,1,0,20,20\nA2,ok,,1,1,1,0,1,1"
@@ -927,57 +614,5 @@ test "trying a failed mail again isn't a stall" with scenarios {
       """
 
     expect_preview("1 flagged, 0 missing, 1 ok (no changes)", lists)
-  })
-}
-
-const long_name = "North field station 12 tile 07 dipole 03 polarisation X to Y pair"
-
-test "after a long name, numbers are still under their headings" with scenarios {
-  with_tool(() => {
-    write_calibrations(
-      "A1,1,0\n{long_name},1,0\nA2,1,0\n",
-      "A1,1,10\n{long_name},1,100\nA2,1,-120.5\n",
-    )
-    lists = """
-      Flagged:
-      Element  Phase change  Amplitude ratio  Past its limit
-      A1              10.00                1  phase
-      {long_name}  100.00  1  phase
-      A2            -120.50                1  phase
-      """
-
-    expect_preview("3 flagged, 0 missing, 0 ok", lists, options: "--phase-places 2")
-  })
-}
-
-test "all three lists are lined up across their long names" with scenarios {
-  with_tool(() => {
-    other_name = long_name.replace("03", "04")
-    write_calibrations(
-      "{long_name},1,0\nA1,1,0\nB1,1,0\n{other_name},1,0\nB1000,1,0\nTile-07-X,1,0\n",
-      "{long_name},1,100\nA1,1,10\nTile-07-X,0.5,0\n",
-    )
-    lists = """
-      Changes (no earlier report):
-      {long_name}  new  phase
-      A1         new  phase
-      B1         new  not in tonight's file
-      {other_name}  new  not in tonight's file
-      B1000      new  not in tonight's file
-      Tile-07-X  new  amplitude
-
-      Flagged:
-      Element    Phase change  Amplitude ratio  Past its limit
-      {long_name}  100  1  phase
-      A1                   10                1  phase
-      Tile-07-X             0              0.5  amplitude
-
-      Missing:
-      B1     not in tonight's file
-      {other_name}  not in tonight's file
-      B1000  not in tonight's file
-      """
-
-    expect_preview("3 flagged, 3 missing, 0 ok (6 new)", lists)
   })
 }

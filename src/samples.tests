@@ -39,6 +39,8 @@ pub const tonight_rows = """
 
   """
 
+pub const two_elements = "A1,1,10\nA2,1,20\n"
+
 // Compares two calibrations, which are given without their headers.
 pub fn rows_for(baseline: Str, tonight: Str) -> List<Row> {
   comparison.compare(
