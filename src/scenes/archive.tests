@@ -1,7 +1,11 @@
 // Saving tonight's report in the archive, and marking it as mailed.
 import tasks
 import server/scenarios { CommandResult, checkpoint, read_file, set_peer, write_file }
-import ../main { expect_archived, failure, first_run, mail_failure, run_tool, with_tool }
+import ../main {
+  disk_contents, expect_archived, failure, first_run, mail_failure, run_tool, with_tool,
+  write_calibrations,
+}
+import ../relay { Relay }
 import ../samples { expected_csv, expected_summary }
 
 test "an earlier report is left alone" with scenarios {
@@ -41,12 +45,34 @@ test "nothing is mailed if the disk is full" with scenarios {
   })
 }
 
+test "nothing is written or mailed if the archive is a plain file" with scenarios {
+  with_tool(() => {
+    write_calibrations("A1,1,0\nA2,1,0\n", "A1,1,21\nA2,1,21\n")
+    write_file("reports", "not a folder\n")
+    before = disk_contents()
+    since = checkpoint()
+    outcome = run_tool("--changes")
+    expect outcome.exit_code == 3 and outcome.stdout == ""
+    expect outcome.stderr.contains("can't be archived")
+    expect disk_contents() == before and since.outgoing_calls("MAIL").is_empty()
+  })
+}
+
 test "a report that the relay refuses is still archived" with scenarios {
   with_tool(() => {
     set_peer("smtp", :status(451))
     problem = "wasn't mailed: the relay answered 451 as the scene has it"
     expect run_tool() == mail_failure(4, problem)
     expect_archived(first_run)
+  })
+}
+
+test "a report that only some engineers got is archived, but isn't marked" with scenarios {
+  with_tool(() => {
+    Relay.send.answer_next(:ended(:partly_accepted("bob")))
+    expect run_tool() == mail_failure(5, "was mailed to everyone but bob")
+    expect_archived(first_run)
+    expect read_file("reports/{first_run}/mailed") is none
   })
 }
 

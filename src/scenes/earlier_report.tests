@@ -44,6 +44,55 @@ test "the earlier report is the latest run's that's marked" with scenarios {
   })
 }
 
+// Archives already hold these headings and reasons, so they have to stay readable as they are here.
+test "every status and reason that a run has archived is read back" with scenarios {
+  with_tool(() => {
+    write_calibrations(
+      "A1,1,0\nA2,1,0\nA3,1,0\nA4,1,0\nM1,1,0\nM2,1,0\nM4,NaN,0\nM6,1,n/a\nM7,,\n",
+      "A1,1,2\nA2,1,20\nA3,0.5,0\nA4,0.5,20\nM2,1e1000,0\nM3,1,0\nM4,1,0\nM5,-inf,0\nM7,0,\n",
+    )
+    archived = """
+      element,status,reason,baseline_amplitude,tonight_amplitude,amplitude_ratio,baseline_phase,tonight_phase,phase_change
+      A1,ok,,1,1,1,0,1,1
+      A2,flagged,phase,1,1,1,0,20,20
+      A3,flagged,amplitude,1,0.5,0.5,0,0,0
+      A4,flagged,phase and amplitude,1,0.5,0.5,0,20,20
+      M1,missing,not in tonight's file,1,,,0,,
+      M2,missing,no usable reading in tonight's file,1,,,0,,
+      M4,missing,no usable reading in the baseline,,1,,,0,
+      M6,missing,no usable reading in the baseline and not in tonight's file,,,,,,
+      M7,missing,no usable reading in the baseline and no usable reading in tonight's file,,,,,,
+      M3,missing,not in the baseline,,1,,,0,
+      M5,missing,not in the baseline and no usable reading in tonight's file,,,,,,
+
+      """
+
+    write_file("reports/2025-03-01T030000Z/comparison.csv", archived.replace("\n", "\r\n"))
+    write_file("reports/2025-03-01T030000Z/mailed", "")
+    lists = """
+      Changes since 2025-03-01T030000Z:
+      None.
+
+      Flagged:
+      Element  Phase change  Amplitude ratio  Past its limit
+      A2                 20                1  phase
+      A3                  0              0.5  amplitude
+      A4                 20              0.5  phase and amplitude
+
+      Missing:
+      M1  not in tonight's file
+      M2  no usable reading in tonight's file
+      M4  no usable reading in the baseline
+      M6  no usable reading in the baseline and not in tonight's file
+      M7  no usable reading in the baseline and no usable reading in tonight's file
+      M3  not in the baseline
+      M5  not in the baseline and no usable reading in tonight's file
+      """
+
+    expect_preview("3 flagged, 7 missing, 1 ok (no changes)", lists)
+  })
+}
+
 test "a damaged report has no rows, and no older one stands in" with scenarios {
   with_tool(() => {
     write_calibrations("A1,1,10\nA2,1,20\n", "A1,1,30\nA2,1,21\n")

@@ -1,6 +1,8 @@
 // Reading the options and the two calibration files, and refusing wrong ones.
 import server/scenarios { read_file, write_file }
-import ../main { expect_refusal, failure, first_run, run_tool, with_tool, write_calibrations }
+import ../main {
+  expect_preview, expect_refusal, failure, first_run, run_tool, with_tool, write_calibrations,
+}
 import ../samples { baseline_rows, calibration_file, two_elements }
 
 test "refuses options that make no sense" with scenarios {
@@ -11,6 +13,26 @@ test "refuses options that make no sense" with scenarios {
     expect_refusal("--to bob", "must be an email address")
     expect_refusal("--user array", "--user needs a password in SMTP_PASSWORD")
     expect_refusal("--user array --security plain", "--user needs an encrypted connection")
+  })
+}
+
+test "reads what a spreadsheet saves, and tells names apart by their case" with scenarios {
+  with_tool(() => {
+    write_file("baseline.csv", calibration_file("A1,1,10\nA2,2,20\nA3,1,30\n"))
+    header = "\u{feff}Phase, Note, ELEMENT, Amplitude\r\n"
+    rows = " 20 ,\"new, spare\", A2 , 1\r\n,,,\r\n\r\n12,,A1,1\r\n30,,a3,1\r\n"
+    write_file("tonight.csv", header + rows)
+    lists = """
+      Flagged:
+      Element  Phase change  Amplitude ratio  Past its limit
+      A2                  0              0.5  amplitude
+
+      Missing:
+      A3  not in tonight's file
+      a3  not in the baseline
+      """
+
+    expect_preview("1 flagged, 2 missing, 1 ok", lists, options: "")
   })
 }
 

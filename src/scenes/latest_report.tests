@@ -90,6 +90,30 @@ test "a latest report that's damaged is ignored" with scenarios {
   })
 }
 
+test "a plain file, or a folder that no run could have named, isn't the latest" with scenarios {
+  with_tool(() => {
+    write_calibrations("A1,1,0\nA2,1,0\n", "A1,1,21\nA2,1,21\n")
+    both_turned = "A1,flagged,phase,1,1,1,0,20,20\nA2,flagged,phase,1,1,1,0,20,20"
+    a2_turned = "A1,ok,,1,1,1,0,1,1\nA2,flagged,phase,1,1,1,0,20,20"
+    write_report("2025-03-01T030000Z", both_turned)
+    write_report("2025-03-02T030000Z", a2_turned, is_mailed: false)
+    write_report("2025-03-02T030000Z-02", a1_turned)
+    write_file("reports/2025-03-03T030000Z", report_csv(a1_turned))
+    write_report("2025-04-31T030000Z", a1_turned, is_mailed: false)
+    lists = """
+      Changes since 2025-03-01T030000Z:
+      A1  new  phase
+
+      Flagged:
+      Element  Phase change  Amplitude ratio  Past its limit
+      A1                 21                1  phase
+      A2                 21                1  phase
+      """
+
+    expect_preview("2 flagged, 0 missing, 0 ok (1 new)", lists)
+  })
+}
+
 // How an element reads on one night, against a baseline of 1 and 0, and the reason that this gives.
 table Condition | amplitude: Str | phase: Int | reason: Str {
   healthy       | "1"            | 0          | ""

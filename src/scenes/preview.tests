@@ -26,3 +26,14 @@ test "a preview still refuses bad input" with scenarios {
     expect run_tool("--preview") == failure(2, "tonight.csv: line 2: the element has no name")
   })
 }
+
+test "a preview refuses to sign in without encryption, as a run does" with scenarios {
+  with_tool(() => {
+    write_calibrations("A1,1,0\nA2,1,0\n", "A1,1,21\nA2,1,21\n")
+    before = disk_contents()
+    outcome = run_tool("--security plain --user array --preview")
+    expect outcome.exit_code == 2 and outcome.stdout == ""
+    expect outcome.stderr.contains("--user needs an encrypted connection")
+    expect disk_contents() == before
+  })
+}

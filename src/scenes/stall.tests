@@ -90,3 +90,21 @@ test "trying a failed mail again isn't a stall" with scenarios {
     expect_preview("1 flagged, 0 missing, 1 ok (no changes)", lists)
   })
 }
+
+test "two nights with no readings at all aren't a stall" with scenarios {
+  with_tool(() => {
+    write_calibrations("A1,1,0\nA2,1,0\n", "")
+    rows = "A1,missing,not in tonight's file,1,,,0,,\nA2,missing,not in tonight's file,1,,,0,,"
+    write_report("2025-03-01T030000Z", rows)
+    lists = """
+      Changes since 2025-03-01T030000Z:
+      None.
+
+      Missing:
+      A1  not in tonight's file
+      A2  not in tonight's file
+      """
+
+    expect_preview("0 flagged, 2 missing, 0 ok (no changes)", lists)
+  })
+}
