@@ -12,6 +12,7 @@ import ./comparison
 import ./delivery { Addresses, Receipt }
 import ./drift { Limits, PhaseLimit, PhasePlaces, RatioLimit }
 import ./login { Login }
+import ./past_reports
 import ./relay { Relay, Security, SmtpRelay }
 import ./report { Report }
 
@@ -118,7 +119,7 @@ fn make_report(options: Options) -> Report {
 
   // With --changes, and only then, it's compared with the archive's earlier report.
   claim before changes.since(last, given, used) {
-    any archive.read_earlier(path, _) returned found {
+    any past_reports.read_earlier(path, _) returned found {
       identical(path, options.archive.path()) and identical(found, last)
     } and any comparison.compare(_, _, same) returned all { given == all and used == same }
   }
@@ -137,7 +138,7 @@ fn make_report(options: Options) -> Report {
   limits = Limits { phase: options.phase_limit, ratio: options.ratio_limit }
   rows = comparison.compare(baseline, tonight, limits)
   news = if options.changes {
-    last = archive.read_earlier(options.archive.path(), options.archive.text())
+    last = past_reports.read_earlier(options.archive.path(), options.archive.text())
     changes.since(last, rows, limits)
   } else {
     none

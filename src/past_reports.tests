@@ -1,4 +1,6 @@
 import system { FakeDisk }
+import ./archive { Archive, ArchiveFolder }
+import ./archive_names { timestamp }
 import ./samples { expected_csv, sample_csv, write_report }
 
 with Fs, Disk, FileInfo, FileControl = FakeDisk.new()
@@ -21,7 +23,7 @@ test "there's no earlier report until one is marked" {
   expect read_reports() == Earlier { source: :no_report }
   write_report(night, is_mailed: false)
   expect read_reports() == Earlier { source: :no_report }
-  save_mark("reports", night)
+  with Archive = ArchiveFolder { path: "reports" } { expect Archive.mark_mailed(night) is :marked }
   expect read_reports() == readable(night)
 }
 
@@ -47,8 +49,6 @@ test "only a run's own folder counts" {
 
   expect read_reports() == readable(night)
 }
-
-test "any name can be judged" (name: Text) { _ = is_run_name(name) }
 
 test "a file isn't a report, and a folder isn't a mark" {
   write_report(night)
