@@ -1,7 +1,8 @@
 // Works out what has changed since the earlier report.
+import ./archived_csv { Verdict, Verdicts }
 import ./comparison { Finding, Row }
 import ./drift { Limits }
-import ./earlier { Earlier, Source, Verdict, Verdicts }
+import ./past_reports { PastReports, Source }
 import ./wording { reason, reason_words, status, status_word }
 
 // A report gives its changes in this order.
@@ -38,15 +39,15 @@ spec fn due_change(finding: Finding, verdict: Verdict?, limits: Limits) -> Chang
 }
 
 // Only a fault that would be known takes the change that it has against the latest report.
-spec fn is_note_on(note: Note, row: Row, last: Earlier, limits: Limits) -> Bool {
-  since_mailed = due_change(row.finding, last.verdicts.get(row.element), limits)
+spec fn is_note_on(note: Note, row: Row, past: PastReports, limits: Limits) -> Bool {
+  since_mailed = due_change(row.finding, past.earlier.get(row.element), limits)
   note.element == row.element
-    and note.change == (match (since_mailed, last.latest) {
+    and note.change == (match (since_mailed, past.latest) {
       (some(:known), some(latest)) => due_change(row.finding, latest.get(row.element), limits)
       else => since_mailed
     })
     and if note.change is some(:cleared) {
-      last.verdicts.get(row.element)?.reason == note.reason
+      past.earlier.get(row.element)?.reason == note.reason
     } else {
       note.reason == reason_words(row.finding)
     }
@@ -96,12 +97,12 @@ fn fault_in(verdicts: Verdicts, element: Str) -> Verdict? {
   if verdict.status is :ok { none } else { verdict }
 }
 
-fn note_on(row: Row, last: Earlier, limits: Limits) -> Note {
-  claim is_note_on(result, row, last, limits)
+fn note_on(row: Row, past: PastReports, limits: Limits) -> Note {
+  claim is_note_on(result, row, past, limits)
 
-  fault = fault_in(last.verdicts, row.element)
+  fault = fault_in(past.earlier, row.element)
   var change = change_in(row.finding, fault, limits)
-  if change is some(:known) and last.latest is some(latest) {
+  if change is some(:known) and past.latest is some(latest) {
     change = change_in(row.finding, fault_in(latest, row.element), limits)
   }
 
@@ -139,17 +140,17 @@ fn has_same_readings(rows: [Row], verdicts: Verdicts) -> Bool {
     and rows.all(row => row.finding.tonight() == verdicts.get(row.element)?.reading)
 }
 
-pub fn since(last: Earlier, rows: [Row], limits: Limits) -> Changes {
-  claim result.source == last.source and result.notes.size >= rows.size
-  claim every at, row in rows { is_note_on(result.notes[at], row, last, limits) }
-  claim are_notes_on_gone(result.notes[rows.size..], rows, last.verdicts)
+pub fn since(past: PastReports, rows: [Row], limits: Limits) -> Changes {
+  claim result.source == past.source and result.notes.size >= rows.size
+  claim every at, row in rows { is_note_on(result.notes[at], row, past, limits) }
+  claim are_notes_on_gone(result.notes[rows.size..], rows, past.earlier)
 
   // A fault is either news, or both reports have told the engineers of it in the same words.
   claim every at, row in rows {
     if status_word(row.finding) != "ok" {
       result.notes[at].change is some(:new | :changed | :moved)
-        or (says_the_same(last.verdicts, row)
-          and if last.latest is some(latest) { says_the_same(latest, row) })
+        or (says_the_same(past.earlier, row)
+          and if past.latest is some(latest) { says_the_same(latest, row) })
     }
   }
 
@@ -158,10 +159,10 @@ pub fn since(last: Earlier, rows: [Row], limits: Limits) -> Changes {
     if result.notes[at].change is none | some(:cleared | :gone) { status_word(row.finding) == "ok" }
   }
 
-  notes = rows.map(row => note_on(row, last, limits))
+  notes = rows.map(row => note_on(row, past, limits))
   Changes {
-    source: last.source,
-    notes: notes + notes_on_gone(rows, last.verdicts),
-    has_same_readings: has_same_readings(rows, last.verdicts),
+    source: past.source,
+    notes: notes + notes_on_gone(rows, past.earlier),
+    has_same_readings: has_same_readings(rows, past.earlier),
   }
 }

@@ -1,6 +1,8 @@
 import ./samples { rows_for, usual_limits }
 
-fn verdicts_of(rows: Str) -> Verdicts { earlier.parse("{wording.csv_header.join(",")}\n{rows}\n") }
+fn verdicts_of(rows: Str) -> Verdicts {
+  archived_csv.parse("{wording.csv_header.join(",")}\n{rows}\n")
+}
 
 // Each argument is a file's rows, without its header.
 fn changes_for(
@@ -10,9 +12,9 @@ fn changes_for(
   latest_rows: Str? = none,
 ) -> Changes {
   rows = rows_for(baseline, tonight)
-  verdicts = verdicts_of(earlier_rows)
+  earlier = verdicts_of(earlier_rows)
   latest = if latest_rows is some(given) { verdicts_of(given) } else { none }
-  since(Earlier { source: :readable("then"), verdicts, latest }, rows, usual_limits())
+  since(PastReports { source: :readable("then"), earlier, latest }, rows, usual_limits())
 }
 
 // The element's baseline has an amplitude of 1 and a phase of 0.

@@ -117,10 +117,10 @@ fn make_report(options: Options) -> Report {
   // Its phase changes are rounded just as the command line says.
   claim before report.write(_, given, _) { given.phase_places == options.phase_places }
 
-  // With --changes, and only then, it's compared with the archive's earlier report.
-  claim before changes.since(last, given, used) {
-    any past_reports.read_earlier(path, _) returned found {
-      identical(path, options.archive.path()) and identical(found, last)
+  // With --changes, and only then, it's compared with the archive's past reports.
+  claim before changes.since(past, given, used) {
+    any past_reports.read(path, _) returned found {
+      identical(path, options.archive.path()) and identical(found, past)
     } and any comparison.compare(_, _, same) returned all { given == all and used == same }
   }
 
@@ -138,8 +138,8 @@ fn make_report(options: Options) -> Report {
   limits = Limits { phase: options.phase_limit, ratio: options.ratio_limit }
   rows = comparison.compare(baseline, tonight, limits)
   news = if options.changes {
-    last = past_reports.read_earlier(options.archive.path(), options.archive.text())
-    changes.since(last, rows, limits)
+    past = past_reports.read(options.archive.path(), options.archive.text())
+    changes.since(past, rows, limits)
   } else {
     none
   }

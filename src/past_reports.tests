@@ -9,20 +9,20 @@ const night = "2025-03-01T030000Z"
 const next_night = "2025-03-02T030000Z"
 const third_night = "2025-03-03T030000Z"
 
-fn read_reports() -> Earlier { read_earlier("reports", "reports") }
+fn read_reports() -> PastReports { read("reports", "reports") }
 
-fn readable(name: Str, latest: Text? = none) -> Earlier {
-  Earlier {
+fn readable(name: Str, latest: Text? = none) -> PastReports {
+  PastReports {
     source: :readable(name),
-    verdicts: earlier.parse(sample_csv(name)),
-    latest: if latest is some(later) { earlier.parse(sample_csv(later)) } else { none },
+    earlier: archived_csv.parse(sample_csv(name)),
+    latest: if latest is some(later) { archived_csv.parse(sample_csv(later)) } else { none },
   }
 }
 
 test "there's no earlier report until one is marked" {
-  expect read_reports() == Earlier { source: :no_report }
+  expect read_reports() == PastReports { source: :no_report }
   write_report(night, is_mailed: false)
-  expect read_reports() == Earlier { source: :no_report }
+  expect read_reports() == PastReports { source: :no_report }
   with Archive = ArchiveFolder { path: "reports" } { expect Archive.mark_mailed(night) is :marked }
   expect read_reports() == readable(night)
 }
@@ -71,7 +71,7 @@ fn PastRun.name(self) -> Text {
   if @attempt == 1 { stamp } else { "{stamp}-{@attempt}" }
 }
 
-test "the earlier report is the latest that was mailed, and only the last follows it" (
+test "the earlier report is the last that was mailed, and the latest is the last of all" (
   runs: [PastRun],
 ) {
   for run in runs { write_report(run.name(), is_mailed: run.is_mailed) }
@@ -79,7 +79,7 @@ test "the earlier report is the latest that was mailed, and only the last follow
   latest = runs.max_by(run => (run.hour, run.attempt)).map(run => run.name())
   expect read_reports() == match mailed.max_by(run => (run.hour, run.attempt)) {
     some(found) => readable(found.name(), if latest == found.name() { none } else { latest })
-    none => Earlier { source: :no_report }
+    none => PastReports { source: :no_report }
   }
 }
 
@@ -104,7 +104,7 @@ test "an older report never stands in for one that can't be read" {
     Fs.denied.push("reports/{next_night}/mailed")
   }
 
-  expect read_reports() == Earlier { source: :unreadable(next_night) }
+  expect read_reports() == PastReports { source: :unreadable(next_night) }
 }
 
 test "a latest report that can't be read is ignored, and no other stands in" {
@@ -124,7 +124,7 @@ test "only a run's own folder can be the latest report" {
 test "an archive that can't be listed isn't taken for an empty one" {
   write_report(night)
   Fs.denied.push("reports")
-  expect read_reports() == Earlier { source: :unreadable("reports") }
+  expect read_reports() == PastReports { source: :unreadable("reports") }
 }
 
 test "whatever fails, no other report is read" {
@@ -132,8 +132,8 @@ test "whatever fails, no other report is read" {
   write_report(next_night)
   found = simulate(() => read_reports())
   expect found == readable(next_night)
-    or found == Earlier { source: :unreadable(next_night) }
-    or found == Earlier { source: :unreadable("reports") }
+    or found == PastReports { source: :unreadable(next_night) }
+    or found == PastReports { source: :unreadable("reports") }
 }
 
 test "whatever fails, no other report is taken for the latest" {

@@ -6,8 +6,8 @@ import unicode
 import ./changes { Change, Changes, Note }
 import ./comparison { Row }
 import ./drift { Limits, PhasePlaces, Reading }
-import ./earlier { Source }
 import ./number { Number }
+import ./past_reports { Source }
 import ./wording { Status, change_heading, csv_header, reason, reason_words, status, status_word }
 
 // The ratio is only rounded to show it. Flagging goes by the amplitudes themselves.

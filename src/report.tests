@@ -1,3 +1,5 @@
+import ./archived_csv
+import ./past_reports { PastReports }
 import ./samples {
   baseline_rows, expected_csv, expected_summary, reading, rows_for, tonight_rows, usual_limits,
 }
@@ -268,7 +270,7 @@ test "every list is lined up as if its long lines weren't there" (elements: [Siz
   }
 
   rows = rows_for(baseline, tonight)
-  news = changes.since(earlier.Earlier { source: :no_report }, rows, usual_limits())
+  news = changes.since(PastReports { source: :no_report }, rows, usual_limits())
   report = write(rows, usual_run(), news)
   expect_lists_agree(report)
   for list in report.summary.split_text("\n\n")[2..] {
@@ -319,13 +321,13 @@ fn expect_changes_follow_model(histories: [History], has_latest: Bool) {
   tonight = file_of(histories.map(history => history.now.tonight))
   plain = report_for(baseline, tonight)
   rows = rows_for(baseline, tonight)
-  last = earlier.Earlier {
+  past = PastReports {
     source: :readable("then"),
-    verdicts: earlier.parse(then.csv),
-    latest: if has_latest { earlier.parse(latest.csv) } else { none },
+    earlier: archived_csv.parse(then.csv),
+    latest: if has_latest { archived_csv.parse(latest.csv) } else { none },
   }
 
-  report = write(rows, usual_run(), changes.since(last, rows, usual_limits()))
+  report = write(rows, usual_run(), changes.since(past, rows, usual_limits()))
 
   (then_lines, latest_lines, now_lines) = (csv_lines(then), csv_lines(latest), csv_lines(plain))
   var change_of = Map<Text, Text>()
@@ -450,8 +452,9 @@ test "--phase-places shows the nearest angles, and changes nothing else" (
   }
 
   rows = rows_for(baseline, tonight)
-  last = earlier.Earlier { source: :readable("then"), verdicts: earlier.parse(expected_csv) }
-  news = if has_changes { changes.since(last, rows, usual_limits()) } else { none }
+  past = PastReports { source: :readable("then"), earlier: archived_csv.parse(expected_csv) }
+
+  news = if has_changes { changes.since(past, rows, usual_limits()) } else { none }
   plain = write(rows, usual_run(), news)
   report = write(rows, Run { ..usual_run(), phase_places: places }, news)
   expect report.subject == plain.subject and report.csv == plain.csv

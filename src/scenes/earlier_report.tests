@@ -5,7 +5,7 @@ import ../main { expect_preview, first_run, mail_failure, run_tool, with_tool, w
 import ../relay { Relay }
 import ../samples { expected_csv, expected_summary, report_csv, two_elements, write_report }
 
-test "the earlier report is the latest run's that's marked" with scenarios {
+test "the earlier report is the last run's that's marked" with scenarios {
   with_tool(() => {
     write_calibrations("A1,1,10\nA2,1,20\nA3,1,30\n", "A1,1,31\nA2,1,40\nA3,1,30\n")
     write_report(

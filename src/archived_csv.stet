@@ -1,4 +1,4 @@
-// Reads back what an earlier report said about each element.
+// Reads back what an archived CSV says about each element.
 import csv
 import ./drift { Amplitude, Reading }
 import ./number { Number }
@@ -9,13 +9,6 @@ pub data Verdict { status: Status, reason: Text, reading: Reading? }
 
 // Each element's verdict, in the CSV's order.
 pub type Verdicts = Map<Text, Verdict>
-
-// The folder of the last report that was mailed.
-pub type Source = no_report | readable(Text) | unreadable(Text)
-
-// There are only verdicts if the source is readable. `latest` then has those of the archive's
-// latest report, if that's a later one and can be read. Some engineers may have been sent it.
-pub data Earlier { source: Source, verdicts: Verdicts = Map(), latest: Verdicts? = none }
 
 data Damaged {}
 
