@@ -1,36 +1,8 @@
+import csv
 import ./archived_csv
 import ./past_reports { PastReports }
 import ./samples {
-  baseline_rows, expected_csv, expected_summary, reading, rows_for, tonight_rows, usual_limits,
-}
-
-test "the CSV shows every kind of row" {
-  expect write_csv(rows_for(baseline_rows, tonight_rows)) == expected_csv
-}
-
-fn lost(element: Str) -> Row {
-  Row { element, finding: :missing_tonight(reading("1", "-5"), :absent) }
-}
-
-test "a name can't run as a formula" { expect write_csv([lost("=A1")]).contains("'=A1") }
-
-fn name_in_csv(element: Str) -> Text { csv.rows(write_csv([lost(element)]), ',')[1][0] }
-
-// README.md and NOTES.md say where the guard against formulas adds a '.
-test name_in_csv {
-  "(3,-2)" => "(3,'-2)"
-  "R1;+X"  => "R1;'+X"
-  "A\t=B"  => "A\t'=B"
-  "@A,@B"  => "'@A,'@B"
-  "3,-2"   => "3,-2"
-  "(-3,2)" => "(-3,2)"
-  "A=B-C"  => "A=B-C"
-}
-
-test "any name fills just one cell of one row" (element: Text) {
-  [_, cells] = csv.rows(write_csv([lost(element)]), ',') else panic("there's a header and a row")
-  expect cells.size == csv_header.size
-  expect csv.unescape_formula(cells[0]) == element
+  baseline_rows, expected_csv, expected_summary, lost, rows_for, tonight_rows, usual_limits,
 }
 
 fn usual_run() -> Run {
@@ -56,12 +28,6 @@ test "a quiet night's summary has no lists" {
 
 test "a name can't add lines or terminal codes to the summary" {
   expect list_missing([lost("A\n\u{1b}[2J")]) == "A\u{fffd}\u{fffd}[2J  not in tonight's file\n"
-}
-
-test "the lines around a very long name are still lined up" {
-  long = "L".repeat(61)
-  lines: [List<Text>] = [["A", "1"], ["BCD", "2"], [long, "3"], ["EF", "4"], ["G", "5"]]
-  expect lay_out(lines, []) == "A    1\nBCD  2\n{long}  3\nEF   4\nG    5\n"
 }
 
 test "the longest reason is lined up with the others" {

@@ -50,6 +50,11 @@ pub fn rows_for(baseline: Str, tonight: Str) -> List<Row> {
   )
 }
 
+// The row of an element that isn't in tonight's file.
+pub fn lost(element: Str) -> Row {
+  Row { element, finding: :missing_tonight(reading("1", "-5"), :absent) }
+}
+
 // The csv library quotes any row that has a minus sign, so that no cell can run as a formula.
 pub const expected_csv = """
   element,status,reason,baseline_amplitude,tonight_amplitude,amplitude_ratio,baseline_phase,tonight_phase,phase_change
