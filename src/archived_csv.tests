@@ -1,6 +1,6 @@
 import ./comparison { Finding, Row }
-import ./report
-import ./samples { expected_csv, reading, usual_limits }
+import ./report/csv_file { write_csv }
+import ./samples { expected_csv, reading }
 
 const header = "{csv_header.join(",")}\r\n"
 
@@ -93,14 +93,7 @@ test "whatever a run writes is read back" (samples: [Sample]) {
   }
 
   rows = findings.map((element, finding) => Row { element, finding })
-  run = report.Run {
-    at: Moment.epoch(),
-    baseline_name: "",
-    tonight_name: "",
-    limits: usual_limits(),
-  }
-
-  verdicts = parse(report.write(rows, run).csv)
+  verdicts = parse(write_csv(rows))
   expect verdicts.keys() == findings.keys()
   for element, finding in findings {
     expect verdicts.get(element) == Verdict {

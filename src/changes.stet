@@ -8,6 +8,9 @@ import ./wording { reason, reason_words, status, status_word }
 // A report gives its changes in this order.
 pub type Change = new | changed | moved | known | cleared | gone
 
+// A known fault isn't news, so it's neither counted nor listed.
+pub const listed_changes: List<Change> = [:new, :changed, :moved, :cleared, :gone]
+
 // An element's change, if one applies. The reason is that of its fault, which is the earlier one
 // if it has none tonight.
 pub data Note { element: Text, change: Change?, reason: Text }

@@ -15,6 +15,7 @@ import ./login { Login }
 import ./past_reports
 import ./relay { Relay, Security, SmtpRelay }
 import ./report { Report }
+import ./report/run_details { Run }
 
 // There's no other way to send mail or to write a file, so these functions' claims cover every run.
 claim never uses Relay except [delivery.deliver]
@@ -144,7 +145,7 @@ fn make_report(options: Options) -> Report {
     none
   }
 
-  details = report.Run {
+  details = Run {
     at: Clock.now(),
     baseline_name: options.baseline.text(),
     tonight_name: options.tonight.text(),

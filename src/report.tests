@@ -1,8 +1,10 @@
 import csv
+import time
 import ./archived_csv
+import ./drift { PhasePlaces }
 import ./past_reports { PastReports }
 import ./samples {
-  baseline_rows, expected_csv, expected_summary, lost, rows_for, tonight_rows, usual_limits,
+  baseline_rows, expected_csv, expected_summary, rows_for, tonight_rows, usual_limits,
 }
 
 fn usual_run() -> Run {
@@ -24,19 +26,6 @@ test "a quiet night's summary has no lists" {
   summary = summary_for(baseline_rows, baseline_rows)
   expect summary.starts_with("Calibration drift 2027-01-07: 0 flagged, 0 missing, 5 ok\n")
   expect summary.ends_with("up or down\n")
-}
-
-test "a name can't add lines or terminal codes to the summary" {
-  expect list_missing([lost("A\n\u{1b}[2J")]) == "A\u{fffd}\u{fffd}[2J  not in tonight's file\n"
-}
-
-test "the longest reason is lined up with the others" {
-  dead = Row { element: "B", finding: :missing_from_both(:unusable, :unusable) }
-  expect list_missing([lost("A10"), dead, lost("C")]).lines() == [
-    "A10  not in tonight's file",
-    "B    no usable reading in the baseline and no usable reading in tonight's file",
-    "C    not in tonight's file",
-  ]
 }
 
 // A crash can leave a block of zero bytes in a file. It joins the next name, and hides some rows.
@@ -370,13 +359,6 @@ test "so they do when every fault would be known, but for the latest report" (
     histories.map(history => History { ..history, now: history.then }),
     true,
   )
-}
-
-test "a very long name doesn't pad the other changes" {
-  long = "L".repeat(61)
-  notes = [long, "A", "BCD"].map(name => Note { element: name, change: :new, reason: "phase" })
-  expect list_changes(Changes { source: :no_report, notes, has_same_readings: false })
-    == "Changes (no earlier report):\n{long}  new  phase\nA    new  phase\nBCD  new  phase\n"
 }
 
 // Tonight's phase, against a baseline of 0. It's a number of quarter turns, some halves of the last

@@ -1,5 +1,5 @@
 // The words that a report has for each finding, and the CSV's headings.
-import ./comparison { Finding, Gap }
+import ./comparison { Finding, Gap, Row }
 
 pub spec fn status_word(finding: Finding) -> Text {
   :compared(_, _, measured) = finding else return "missing"
@@ -38,6 +38,15 @@ pub fn status(finding: Finding) -> Status {
     :compared(_, _, measured) => if measured.is_flagged() { :flagged } else { :ok }
     :missing_tonight(_, _) | :missing_from_baseline(_, _) | :missing_from_both(_, _) => :missing
   }
+}
+
+// The rows that have this status in the CSV.
+pub spec fn with_status(rows: [Row], word: Str) -> List<Row> {
+  rows.filter(row => status_word(row.finding) == word)
+}
+
+pub fn count(rows: [Row], wanted: Status) -> Int {
+  rows.count(row => status(row.finding) == wanted)
 }
 
 table limits_passed(is_phase_past: Bool, is_ratio_past: Bool) -> Str {

@@ -88,7 +88,7 @@ pub spec fn is_csv_of(text: Str, rows: [Row], news: Changes?) -> Bool {
     and every at in 0..rows.size { reads_as(lines[at + 1], line_for(rows, news, at)) }
 }
 
-pub fn write(rows: [Row], news: Changes? = none) -> Text {
+pub fn write_csv(rows: [Row], news: Changes? = none) -> Text {
   require if news is some(given) { given.notes.size >= rows.size }
   claim is_csv_of(result, rows, news)
 
