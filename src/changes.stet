@@ -11,14 +11,15 @@ pub type Change = new | changed | moved | known | cleared | gone
 // A known fault isn't news, so it's neither counted nor listed.
 pub const listed_changes: List<Change> = [:new, :changed, :moved, :cleared, :gone]
 
-// An element's change, if one applies. The reason is that of its fault, which is the earlier one
-// if it has none tonight.
-pub data Note { element: Text, change: Change?, reason: Text }
+// An element's change, and the reason for its fault. That's the earlier one if it has none tonight.
+pub data Note { change: Change, reason: Text }
 
-// There's a note for each of tonight's rows, in order, and then one for each element that's gone.
-pub data Changes { source: Source, notes: List<Note>, has_same_readings: Bool }
+// The note on each element that has a change. Those that are gone follow tonight's.
+pub type Notes = Map<Text, Note>
 
-// The first of the ticket's rules that fits a row, in the words of the two CSVs.
+pub data Changes { source: Source, notes: Notes, has_same_readings: Bool }
+
+// The first change in README.md's table that fits a row, in the words of the two CSVs.
 spec fn due_change(finding: Finding, verdict: Verdict?, limits: Limits) -> Change? {
   is_fault = status_word(finding) != "ok"
   before = verdict else return if is_fault { :new } else { none }
@@ -39,44 +40,6 @@ spec fn due_change(finding: Finding, verdict: Verdict?, limits: Limits) -> Chang
   }
 
   :known
-}
-
-// Only a fault that would be known takes the change that it has against the latest report.
-spec fn is_note_on(note: Note, row: Row, past: PastReports, limits: Limits) -> Bool {
-  since_mailed = due_change(row.finding, past.earlier.get(row.element), limits)
-  note.element == row.element
-    and note.change == (match (since_mailed, past.latest) {
-      (some(:known), some(latest)) => due_change(row.finding, latest.get(row.element), limits)
-      else => since_mailed
-    })
-    and if note.change is some(:cleared) {
-      past.earlier.get(row.element)?.reason == note.reason
-    } else {
-      note.reason == reason_words(row.finding)
-    }
-}
-
-spec fn says_the_same(verdicts: Verdicts, row: Row) -> Bool {
-  verdicts.get(row.element) is some(verdict)
-    and verdict.status.name == status_word(row.finding)
-    and verdict.reason == reason_words(row.finding)
-}
-
-spec fn is_gone(element: Text, rows: [Row], verdicts: Verdicts) -> Bool {
-  verdicts.get(element) is some(verdict)
-    and verdict.status is not :ok
-    and every row in rows { row.element != element }
-}
-
-// Whether these notes are on just the elements that are gone, each with its earlier reason.
-spec fn are_notes_on_gone(notes: [Note], rows: [Row], verdicts: Verdicts) -> Bool {
-  (every element: Text {
-    notes.count(note => note.element == element)
-      == if is_gone(element, rows, verdicts) { 1 } else { 0 }
-  })
-    and every note in notes {
-      note.change is some(:gone) and verdicts.get(note.element)?.reason == note.reason
-    }
 }
 
 fn has_moved(finding: Finding, verdict: Verdict, limits: Limits) -> Bool {
@@ -100,39 +63,75 @@ fn fault_in(verdicts: Verdicts, element: Str) -> Verdict? {
   if verdict.status is :ok { none } else { verdict }
 }
 
-fn note_on(row: Row, past: PastReports, limits: Limits) -> Note {
+// Only a fault that would be known takes the change that it has against the latest report.
+spec fn is_note_on(note: Note?, row: Row, past: PastReports, limits: Limits) -> Bool {
+  since_mailed = due_change(row.finding, past.earlier.get(row.element), limits)
+  note?.change == (match (since_mailed, past.latest) {
+    (some(:known), some(latest)) => due_change(row.finding, latest.get(row.element), limits)
+    else => since_mailed
+  })
+    and match note {
+      none => true
+      some(Note { change: :cleared, reason: was }) => past.earlier.get(row.element)?.reason == was
+      some(given) => given.reason == reason_words(row.finding)
+    }
+}
+
+fn note_on(row: Row, past: PastReports, limits: Limits) -> Note? {
   claim is_note_on(result, row, past, limits)
 
   fault = fault_in(past.earlier, row.element)
-  var change = change_in(row.finding, fault, limits)
-  if change is some(:known) and past.latest is some(latest) {
-    change = change_in(row.finding, fault_in(latest, row.element), limits)
+  var change = try change_in(row.finding, fault, limits)
+  if change is :known and past.latest is some(latest) {
+    change = try change_in(row.finding, fault_in(latest, row.element), limits)
   }
 
-  if change is some(:cleared) and fault is some(verdict) {
-    return Note { element: row.element, change, reason: verdict.reason }
+  if change is :cleared and fault is some(verdict) {
+    return Note { change, reason: verdict.reason }
   }
 
-  Note { element: row.element, change, reason: reason(row.finding) }
+  Note { change, reason: reason(row.finding) }
 }
 
-fn notes_on_gone(rows: [Row], verdicts: Verdicts) -> List<Note> {
-  claim are_notes_on_gone(result, rows, verdicts)
+spec fn has_one_row_each(rows: [Row]) -> Bool {
+  every row in rows { rows.count(other => other.element == row.element) == 1 }
+}
 
-  present = Set.of(rows.map(row => row.element))
-  var notes = List<Note>()
-  for element, verdict in verdicts {
-    invariant every name: Text {
-      notes.count(note => note.element == name)
-        == if is_gone(name, rows, verdicts) and not _rest.has(name) { 1 } else { 0 }
-    }
+// The elements of these rows that have a note, in the rows' order.
+spec fn noted_elements(rows: [Row], notes: Notes) -> List<Text> {
+  rows.filter(row => notes.has(row.element)).map(row => row.element)
+}
 
-    if verdict.status is not :ok and not present.has(element) {
-      notes.push(Note { element, change: :gone, reason: verdict.reason })
-    }
+fn notes_on_rows(rows: [Row], past: PastReports, limits: Limits) -> Notes {
+  proved require has_one_row_each(rows)
+  claim every row in rows { is_note_on(result.get(row.element), row, past, limits) }
+  claim result.keys() == noted_elements(rows, result)
+
+  var notes = Notes()
+  for row in rows {
+    if note_on(row, past, limits) is some(note) { notes[row.element] = note }
   }
 
   notes
+}
+
+// Whether this is the note on an element that has no row tonight. It only has one if it was a
+// fault.
+spec fn is_note_on_absent(note: Note?, verdict: Verdict?) -> Bool {
+  if verdict is some(fault) and fault.status is not :ok {
+    note is some(given) and given.change is :gone and given.reason == fault.reason
+  } else {
+    note is none
+  }
+}
+
+// An earlier fault that has a row tonight already has a note, so any other is gone.
+fn add_notes_on_gone(edit notes: Notes, earlier: Verdicts) {
+  for element, verdict in earlier {
+    if verdict.status is not :ok and not notes.has(element) {
+      notes[element] = Note { change: :gone, reason: verdict.reason }
+    }
+  }
 }
 
 // No element has two rows, so if each reading has its match, equal counts leave none over.
@@ -143,29 +142,45 @@ fn has_same_readings(rows: [Row], verdicts: Verdicts) -> Bool {
     and rows.all(row => row.finding.tonight() == verdicts.get(row.element)?.reading)
 }
 
+spec fn says_the_same(verdicts: Verdicts, row: Row) -> Bool {
+  verdicts.get(row.element) is some(verdict)
+    and verdict.status.name == status_word(row.finding)
+    and verdict.reason == reason_words(row.finding)
+}
+
 pub fn since(past: PastReports, rows: [Row], limits: Limits) -> Changes {
-  claim result.source == past.source and result.notes.size >= rows.size
-  claim every at, row in rows { is_note_on(result.notes[at], row, past, limits) }
-  claim are_notes_on_gone(result.notes[rows.size..], rows, past.earlier)
+  proved require has_one_row_each(rows)
+  claim result.source == past.source
+  claim every row in rows { is_note_on(result.notes.get(row.element), row, past, limits) }
+  claim every element: Text {
+    if rows.all(row => row.element != element) {
+      is_note_on_absent(result.notes.get(element), past.earlier.get(element))
+    }
+  }
+
+  // The notes on tonight's rows come first, and in the same order.
+  claim {
+    noted = noted_elements(rows, result.notes)
+    result.notes.keys().first_items(noted.size) == noted
+  }
 
   // A fault is either news, or both reports have told the engineers of it in the same words.
-  claim every at, row in rows {
+  claim every row in rows {
     if status_word(row.finding) != "ok" {
-      result.notes[at].change is some(:new | :changed | :moved)
+      result.notes.get(row.element)?.change is some(:new | :changed | :moved)
         or (says_the_same(past.earlier, row)
           and if past.latest is some(latest) { says_the_same(latest, row) })
     }
   }
 
   // Nobody is told that a fault is over while it's still there.
-  claim every at, row in rows {
-    if result.notes[at].change is none | some(:cleared | :gone) { status_word(row.finding) == "ok" }
+  claim every row in rows {
+    if result.notes.get(row.element)?.change is none | some(:cleared | :gone) {
+      status_word(row.finding) == "ok"
+    }
   }
 
-  notes = rows.map(row => note_on(row, past, limits))
-  Changes {
-    source: past.source,
-    notes: notes + notes_on_gone(rows, past.earlier),
-    has_same_readings: has_same_readings(rows, past.earlier),
-  }
+  var notes = notes_on_rows(rows, past, limits)
+  add_notes_on_gone(edit notes, past.earlier)
+  Changes { source: past.source, notes, has_same_readings: has_same_readings(rows, past.earlier) }
 }

@@ -19,9 +19,9 @@ fn changes_for(
 
 // The element's baseline has an amplitude of 1 and a phase of 0.
 fn change_for(tonight: Str, earlier_row: Str, latest_row: Str? = none) -> Change? {
-  [note] =
-    changes_for("A,1,0", tonight, earlier_row, latest_row).notes else panic("there's one element")
-  note.change
+  notes = changes_for("A,1,0", tonight, earlier_row, latest_row).notes
+  expect notes.all((element, _) => element == "A")
+  notes.get("A")?.change
 }
 
 const was_ok = "A,ok,,1,1,1,0,0,0"
@@ -51,7 +51,8 @@ test "a fault that would be known is compared with the latest report, even an em
 
 test "a missing element doesn't move, whatever it reads" {
   changes = changes_for("", "A,9,90", "A,missing,not in the baseline,,1,,,0,")
-  expect changes.notes == [Note { element: "A", change: :known, reason: "not in the baseline" }]
+  expect changes.notes
+    == Map.of_pairs([("A", Note { change: :known, reason: "not in the baseline" })])
 }
 
 test "earlier statuses count as written, whatever tonight's limits would say" {
@@ -67,10 +68,12 @@ test "only a fault can be gone, and it follows tonight's rows" {
     B,flagged,phase,1,1,1,0,9,9
     """
 
-  expect changes_for("B,1,0", "B,1,0", earlier_rows).notes == [
-    Note { element: "B", change: :cleared, reason: "phase" },
-    Note { element: "C", change: :gone, reason: "phase" },
-    Note { element: "A", change: :gone, reason: "not in tonight's file" },
+  notes = changes_for("B,1,0", "B,1,0", earlier_rows).notes
+  expect notes.keys() == ["B", "C", "A"]
+  expect notes.values() == [
+    Note { change: :cleared, reason: "phase" },
+    Note { change: :gone, reason: "phase" },
+    Note { change: :gone, reason: "not in tonight's file" },
   ]
 }
 

@@ -11,7 +11,6 @@ pub data Report { at: Moment, subject: Text, summary: Text, csv: Text }
 
 // `news` is none without --changes.
 pub fn write(rows: [Row], run: Run, news: Changes? = none) -> Report {
-  require if news is some(given) { given.notes.size >= rows.size }
   claim is_csv_of(result.csv, rows, news)
   claim result.subject == write_subject(rows, run, news)
 

@@ -74,9 +74,9 @@ spec fn header_for(news: Changes?) -> List<Text> {
   if news is none { csv_header } else { csv_header + ["change"] }
 }
 
-spec fn line_for(rows: [Row], news: Changes?, at: Int) -> List<Text> {
-  given = news else return cells_for(rows[at])
-  cells_for(rows[at]) + [given.notes[at].change?.name else ""]
+spec fn line_for(row: Row, news: Changes?) -> List<Text> {
+  given = news else return cells_for(row)
+  cells_for(row) + [given.notes.get(row.element)?.change.name else ""]
 }
 
 // Whether a CSV reader finds the header in `text`, and then just one line for each row, in order.
@@ -85,11 +85,10 @@ pub spec fn is_csv_of(text: Str, rows: [Row], news: Changes?) -> Bool {
   csv.is_table(text, ',', system.no_limit)
     and lines.size == rows.size + 1
     and reads_as(lines[0], header_for(news))
-    and every at in 0..rows.size { reads_as(lines[at + 1], line_for(rows, news, at)) }
+    and every at in 0..rows.size { reads_as(lines[at + 1], line_for(rows[at], news)) }
 }
 
 pub fn write_csv(rows: [Row], news: Changes? = none) -> Text {
-  require if news is some(given) { given.notes.size >= rows.size }
   claim is_csv_of(result, rows, news)
 
   header = if news is none { csv_header } else { csv_header + [change_heading] }
@@ -100,12 +99,15 @@ pub fn write_csv(rows: [Row], news: Changes? = none) -> Text {
   for at, row in rows {
     invariant writer.escapes_formulas() and writer.separator_byte() == ','
     invariant written.size == at + 1 and written[0] == header
-    invariant every i in 0..at { written[i + 1] == line_for(rows, news, i) }
+    invariant every i in 0..at { written[i + 1] == line_for(rows[i], news) }
     invariant csv.is_written_table(writer.pending_text(), written, ',', true)
 
     spec before = writer.pending_text()
     var cells = csv_cells(row)
-    if news is some(given) { cells.push(given.notes[at].change?.name else "") }
+    if news is some(given) {
+      cells.push(given.notes.get(row.element)?.change.name else "")
+    }
+
     writer.write_row(cells)
     spec written = written + [cells]
     proof csv.written_table_grows(writer.pending_text(), before, written, at + 1, writer)

@@ -1,5 +1,5 @@
 // Words the summary's three lists: the flagged elements, the missing ones and the changes.
-import ../changes { Change, Changes, Note, listed_changes }
+import ../changes { Change, Changes, Note, Notes, listed_changes }
 import ../comparison { Row }
 import ../drift { PhasePlaces }
 import ../number { Number }
@@ -77,23 +77,23 @@ fn changes_heading(source: Source) -> Text {
   }
 }
 
-spec fn change_line(note: Note, change: Change) -> List<Text> {
+spec fn change_line(element: Text, note: Note) -> List<Text> {
   [
-    note.element,
-    change.name,
-    if change is :cleared | :gone { "was: {note.reason}" } else { note.reason },
+    element,
+    note.change.name,
+    if note.change is :cleared | :gone { "was: {note.reason}" } else { note.reason },
   ]
 }
 
-fn change_lines(notes: [Note], change: Change) -> List<List<Text>> {
-  claim result == notes.filter(note => note.change == change).map(note => change_line(note, change))
+fn change_lines(notes: Notes, change: Change) -> List<List<Text>> {
+  claim result == notes.entry_list()
+    .filter(entry => entry.value.change == change)
+    .map(entry => change_line(entry.key, entry.value))
 
   lead = if change is :cleared | :gone { "was: " } else { "" }
   var lines = List<List<Text>>()
-  for note in notes {
-    if note.change == change {
-      lines.push([note.element, change.name, "{lead}{note.reason}"])
-    }
+  for element, note in notes {
+    if note.change == change { lines.push([element, change.name, "{lead}{note.reason}"]) }
   }
 
   lines

@@ -15,7 +15,8 @@ test "the longest reason is lined up with the others" {
 
 test "a very long name doesn't pad the other changes" {
   long = "L".repeat(61)
-  notes = [long, "A", "BCD"].map(name => Note { element: name, change: :new, reason: "phase" })
+  names: [Text] = [long, "A", "BCD"]
+  notes = Map.of(names, name => (name, Note { change: :new, reason: "phase" }))
   expect list_changes(Changes { source: :no_report, notes, has_same_readings: false })
     == "Changes (no earlier report):\n{long}  new  phase\nA    new  phase\nBCD  new  phase\n"
 }

@@ -28,7 +28,7 @@ fn sum_up_rows(rows: [Row], run: Run) -> Text {
 fn sum_up_changes(news: Changes) -> Text {
   var parts = List<Text>()
   for change in listed_changes {
-    total = news.notes.count(note => note.change == change)
+    total = news.notes.count((_, note) => note.change == change)
     if total > 0 { parts.push("{total} {change.name}") }
   }
 
