@@ -2,7 +2,7 @@
 import csv
 import ./drift { Amplitude, Reading }
 import ./number { Number }
-import ./wording { Status, change_heading, csv_header }
+import ./wording { Column, Reason, Status, change_heading, csv_header }
 
 // An element's status and reason as they were written, and its reading on that report's night.
 pub data Verdict { status: Status, reason: Text, reading: Reading? }
@@ -11,21 +11,6 @@ pub data Verdict { status: Status, reason: Text, reading: Reading? }
 pub type Verdicts = Map<Text, Verdict>
 
 data Damaged {}
-
-// Which of its two files a row has the numbers from.
-type Sides = both | baseline | tonight | neither
-
-// These are all the statuses and reasons that a run writes.
-table sides_of(status: Status, reason: Str) -> Sides? {
-  :ok      | "" => :both
-  :flagged | "phase" or "amplitude" or "phase and amplitude" => :both
-  :missing | "not in tonight's file" or "no usable reading in tonight's file" => :baseline
-  :missing | "not in the baseline" or "no usable reading in the baseline" => :tonight
-  :missing | "not in the baseline and no usable reading in tonight's file" => :neither
-  :missing | "no usable reading in the baseline and not in tonight's file" => :neither
-  :missing | "no usable reading in the baseline and no usable reading in tonight's file" => :neither
-  _        | _  => none
-}
 
 // Returns none for a blank cell.
 fn read_number(cell: Str) -> Number? {
@@ -45,17 +30,33 @@ fn read_reading(amplitude_cell: Str, phase_cell: Str) -> Reading? {
   }
 }
 
-// The cells are in the order of `csv_header`.
+// The cell that a row has under one of the CSV's headings. The claims find it by the heading's
+// text, so that they check the code's choice of `Column`.
+spec fn under(cells: [Text], heading: Str) -> Text? { cells.get(try csv_header.find(heading)) }
+
+fn cell_in(cells: [Text], column: Column) -> Str {
+  require cells.size >= csv_header.size
+
+  cells[Int(column)]
+}
+
+// Returns none if no finding has this status and these words.
+fn find_reason(status: Str, words: Str) -> Reason? {
+  Reason.all.first_where(reason => reason.words == words and reason.status.name == status)
+}
+
 fn read_verdict(cells: [Text]) -> Verdict {
   require cells.size >= csv_header.size
-  claim if succeeds { result.status.name == cells[1] and result.reason == cells[2] }
+  claim if succeeds {
+    under(cells, "status") == result.status.name and under(cells, "reason") == result.reason
+  }
 
-  status = Status.from_name(cells[1]) else fail Damaged {}
-  sides = sides_of(status, cells[2]) else fail Damaged {}
-  baseline = read_reading(cells[3], cells[6])
-  reading = read_reading(cells[4], cells[7])
-  ratio = read_number(cells[5])
-  phase_change = read_number(cells[8])
+  reason = find_reason(cell_in(cells, :status), cell_in(cells, :reason)) else fail Damaged {}
+  sides = reason.sides else fail Damaged {}
+  baseline = read_reading(cell_in(cells, :baseline_amplitude), cell_in(cells, :baseline_phase))
+  reading = read_reading(cell_in(cells, :tonight_amplitude), cell_in(cells, :tonight_phase))
+  ratio = read_number(cell_in(cells, :amplitude_ratio))
+  phase_change = read_number(cell_in(cells, :phase_change))
 
   // Even a row that was compared has no ratio if the baseline's amplitude was 0.
   is_whole = (baseline is not none) == (sides is :both | :baseline)
@@ -64,16 +65,16 @@ fn read_verdict(cells: [Text]) -> Verdict {
     and (ratio is none or sides is :both)
   if not is_whole { fail Damaged {} }
 
-  Verdict { status, reason: cells[2], reading }
+  Verdict { status: reason.status, reason: reason.words, reading }
 }
 
 // Whether a row that has been read gives this element this status and reason.
 spec fn was_written(element: Text, verdict: Verdict) -> Bool {
   any csv.Reader.next(read) returned true {
-    read.row.size > 2
-      and csv.unescape_formula(read.row[0]) == element
-      and read.row[1] == verdict.status.name
-      and read.row[2] == verdict.reason
+    under(read.row, "element") is some(name)
+      and csv.unescape_formula(name) == element
+      and under(read.row, "status") == verdict.status.name
+      and under(read.row, "reason") == verdict.reason
   }
 }
 
@@ -96,7 +97,7 @@ pub fn parse(text: Str) -> Verdicts {
   while reader.next() {
     if reader.row.size != width { fail Damaged {} }
 
-    element = csv.unescape_formula(reader.row[0])
+    element = csv.unescape_formula(cell_in(reader.row, :element))
     if element.is_blank() or element.has('\n') or element.has('\r') or verdicts.has(element) {
       fail Damaged {}
     }

@@ -55,6 +55,7 @@ test "one row that no run writes damages the whole CSV" {
     "A2,flagged,phase,1,1,1,0,9,",
     "A2,missing,not in tonight's file,1,1,,0,0,",
     "A2,missing,not in tonight's file,1,,1,0,,",
+    "A2,missing,not in the baseline and not in tonight's file,,,,,,",
   )
 
   expect is_damaged("{header}A1,flagged,phase,1,1,1,10,30,20\r\n{row}\r\n")
