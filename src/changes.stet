@@ -105,10 +105,19 @@ spec fn noted_elements(rows: [Row], notes: Notes) -> List<Text> {
 fn notes_on_rows(rows: [Row], past: PastReports, limits: Limits) -> Notes {
   proved require has_one_row_each(rows)
   claim every row in rows { is_note_on(result.get(row.element), row, past, limits) }
+  claim every element, _ in result { rows.any(row => row.element == element) }
   claim result.keys() == noted_elements(rows, result)
 
   var notes = Notes()
-  for row in rows {
+  for at, row in rows {
+    invariant every done in rows[..at] { is_note_on(notes.get(done.element), done, past, limits) }
+    invariant every element, _ in notes { rows[..at].any(done => done.element == element) }
+    invariant notes.keys() == noted_elements(rows[..at], notes)
+
+    prove rows[..at + 1].count(other => other.element == row.element) <= 1
+    prove rows[..at].count(other => other.element == row.element) == 0
+    prove every done in rows[..at] { done.element != row.element }
+    prove not notes.has(row.element)
     if note_on(row, past, limits) is some(note) { notes[row.element] = note }
   }
 
@@ -127,7 +136,27 @@ spec fn is_note_on_absent(note: Note?, verdict: Verdict?) -> Bool {
 
 // An earlier fault that has a row tonight already has a note, so any other is gone.
 fn add_notes_on_gone(edit notes: Notes, earlier: Verdicts) {
+  claim every element: Text {
+    if (old notes).has(element) {
+      notes.get(element) == (old notes).get(element)
+    } else {
+      is_note_on_absent(notes.get(element), earlier.get(element))
+    }
+  }
+
+  claim notes.keys().first_items((old notes).size) == (old notes).keys()
+
   for element, verdict in earlier {
+    invariant every name: Text {
+      if (old notes).has(name) or _rest.has(name) {
+        notes.get(name) == (old notes).get(name)
+      } else {
+        is_note_on_absent(notes.get(name), earlier.get(name))
+      }
+    }
+
+    invariant notes.keys().first_items((old notes).size) == (old notes).keys()
+
     if verdict.status is not :ok and not notes.has(element) {
       notes[element] = Note { change: :gone, reason: verdict.reason }
     }
@@ -181,6 +210,9 @@ pub fn since(past: PastReports, rows: [Row], limits: Limits) -> Changes {
   }
 
   var notes = notes_on_rows(rows, past, limits)
+  spec on_rows = notes
   add_notes_on_gone(edit notes, past.earlier)
+  prove every row in rows { notes.has(row.element) == on_rows.has(row.element) }
+  prove noted_elements(rows, notes) == noted_elements(rows, on_rows)
   Changes { source: past.source, notes, has_same_readings: has_same_readings(rows, past.earlier) }
 }
