@@ -83,14 +83,14 @@ table Piece | text: Str {
   zero_byte | "\u{0}"
 }
 
-data Sample { name: List<Piece>, finding: Finding }
+data WrittenRow { name: List<Piece>, finding: Finding }
 
-test "whatever a run writes is read back" (samples: [Sample]) {
+test "whatever a run writes is read back" (written: [WrittenRow]) {
   var findings = Map<Text, Finding>()
-  for sample in samples {
-    name = sample.name.map(piece => piece.text).join("")
-    if name.is_blank() or sample.finding is :missing_from_both(:absent, :absent) { continue }
-    findings[name] = sample.finding
+  for row in written {
+    name = row.name.map(piece => piece.text).join("")
+    if name.is_blank() or row.finding is :missing_from_both(:absent, :absent) { continue }
+    findings[name] = row.finding
   }
 
   rows = findings.map((element, finding) => Row { element, finding })

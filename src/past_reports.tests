@@ -83,9 +83,9 @@ test "the earlier report is the last that was mailed, and the latest is the last
   }
 }
 
-type Damage = absent | cut_off | not_utf8 | denied
+type CsvDamage = absent | cut_off | not_utf8 | denied
 
-fn damage_csv(name: Str, damage: Damage) {
+fn damage_csv(name: Str, damage: CsvDamage) {
   file = "reports/{name}/comparison.csv"
   match damage {
     :absent => io.remove("reports/{name}/comparison.csv")
@@ -99,7 +99,7 @@ test "an older report never stands in for one that can't be read" {
   write_report(night)
   write_report(next_night)
   if each(true, false) {
-    damage_csv(next_night, each(Damage.all))
+    damage_csv(next_night, each(CsvDamage.all))
   } else {
     Fs.denied.push("reports/{next_night}/mailed")
   }
@@ -110,7 +110,7 @@ test "an older report never stands in for one that can't be read" {
 test "a latest report that can't be read is ignored, and no other stands in" {
   write_report(night)
   for name in [next_night, third_night] { write_report(name, is_mailed: false) }
-  damage_csv(third_night, each(Damage.all))
+  damage_csv(third_night, each(CsvDamage.all))
   expect read_reports() == readable(night)
 }
 

@@ -37,13 +37,13 @@ test "a block of zeros in tonight's file doesn't blow up the summary" {
 }
 
 // An element that's in neither, one or both of the files. Small numbers often land on a limit.
-data Element { baseline: Sample?, tonight: Sample? }
-data Sample { amplitude: SmallAmplitude, phase: SmallPhase, turns: i8 }
+data Element { baseline: SmallReading?, tonight: SmallReading? }
+data SmallReading { amplitude: SmallAmplitude, phase: SmallPhase, turns: i8 }
 type SmallAmplitude = Int where 0 <= it <= 6
 type SmallPhase = Int where -6 <= it <= 6
 
 // What a dead element may give in place of one or both of its numbers.
-type Damage = amplitude(Junk) | phase(Junk) | both(Junk, Junk)
+type Unusable = amplitude(Junk) | phase(Junk) | both(Junk, Junk)
 
 table Junk       | text: Str {
   blank          | ""
@@ -56,12 +56,13 @@ table Junk       | text: Str {
   decimal_comma  | `"1,5"`
 }
 
-fn file_of(samples: [Sample?], damages: [Damage?] = []) -> Text {
+// Returns a calibration's rows, which name each element by its index.
+fn file_of(readings: [SmallReading?], unusables: [Unusable?] = []) -> Text {
   var text = ""
-  for index, sample in samples {
-    Sample { amplitude, phase, turns } = sample else continue
+  for index, reading in readings {
+    SmallReading { amplitude, phase, turns } = reading else continue
     degrees = phase + 360 * Int(turns)
-    text.add(match damages.get(index) {
+    text.add(match unusables.get(index) {
       some(some(:amplitude(junk))) => "E{index},{junk.text},{degrees}\n"
       some(some(:phase(junk))) => "E{index},{amplitude},{junk.text}\n"
       some(some(:both(first, second))) => "E{index},{first.text},{second.text}\n"
@@ -123,19 +124,24 @@ test "the CSV follows the spec, and the subject and summary agree with it" (elem
   expect_lists_agree(report)
 }
 
-data DamagedElement { intact: Element, baseline: Damage?, tonight: Damage? }
+// Returns the index of the generated element that a CSV's line is about.
+fn index_of(line: [Text]) -> Int {
+  line[0].trim_prefix("E").to_int() else panic("a name has its element's index")
+}
+
+data SpoiledElement { intact: Element, baseline: Unusable?, tonight: Unusable? }
 
 // What becomes of the line that an element would have in the CSV if it were intact.
-fn expected_line(element: DamagedElement, intact_line: [Text]) -> List<Text> {
+fn expected_line(element: SpoiledElement, intact_line: [Text]) -> List<Text> {
   var line = copy intact_line, reasons = List<Text>()
-  files: [(Text, Sample?, Damage?, Size, Size)] = [
+  files: [(Text, SmallReading?, Unusable?, Size, Size)] = [
     ("the baseline", element.intact.baseline, element.baseline, 3, 6),
     ("tonight's file", element.intact.tonight, element.tonight, 4, 7),
   ]
 
-  for (file, sample, damage, amplitude_column, phase_column) in files {
-    if sample is not none and damage is none { continue }
-    reasons.push(if sample is none { "not in {file}" } else { "no usable reading in {file}" })
+  for (file, reading, unusable, amplitude_column, phase_column) in files {
+    if reading is not none and unusable is none { continue }
+    reasons.push(if reading is none { "not in {file}" } else { "no usable reading in {file}" })
     line[1] = "missing"
     line[2] = reasons.join(" and ")
     for column in [amplitude_column, phase_column, 5, 8] { line[column] = "" }
@@ -145,15 +151,12 @@ fn expected_line(element: DamagedElement, intact_line: [Text]) -> List<Text> {
 }
 
 test "an unusable reading makes its element missing, and changes nothing else" (
-  elements: [DamagedElement],
+  elements: [SpoiledElement],
 ) {
   was = elements.map(element => element.intact.baseline)
   now = elements.map(element => element.intact.tonight)
   intact_lines = csv.rows(report_for(file_of(was), file_of(now)).csv, ',')
-  expected = intact_lines[1..].map(line => {
-    index = line[0].trim_prefix("E").to_int() else panic("a name has its element's index")
-    expected_line(elements[index], line)
-  })
+  expected = intact_lines[1..].map(line => expected_line(elements[index_of(line)], line))
 
   report = report_for(
     file_of(was, elements.map(element => element.baseline)),
@@ -167,17 +170,34 @@ test "an unusable reading makes its element missing, and changes nothing else" (
   expect_lists_agree(report)
 }
 
+// An element with an amplitude of 1 and a phase of 0 in the baseline. `numbers` is its amplitude
+// and phase as tonight's file gives them, or none if it's absent from that.
+data Drifted { name: Text, numbers: Text? }
+
+// Returns the baseline's rows and tonight's.
+fn drifted_files(count: Size, element_at: fn(Int) -> Drifted) -> (Text, Text) {
+  var baseline = "", tonight = ""
+  for index in 0..count {
+    element = element_at(index)
+    baseline.add("{element.name},1,0\n")
+    if element.numbers is some(numbers) { tonight.add("{element.name},{numbers}\n") }
+  }
+
+  (baseline, tonight)
+}
+
 // A flagged or missing element, whose name or ratio may be far wider than the others'.
 data Listed { is_missing: Bool, name_width: Width, ratio_width: Width }
 type Width = Int where 0 <= it <= 999
 
 test "a line of the summary isn't much longer than what it says" (elements: [Listed]) {
-  var baseline = "", tonight = ""
-  for index, element in elements {
-    name = "E{index}{"x".repeat(element.name_width)}"
-    baseline.add("{name},1,0\n")
-    if not element.is_missing { tonight.add("{name},1e{element.ratio_width},90\n") }
-  }
+  (baseline, tonight) = drifted_files(elements.size, index => {
+    element = elements[index]
+    Drifted {
+      name: "E{index}{"x".repeat(element.name_width)}",
+      numbers: if element.is_missing { none } else { "1e{element.ratio_width},90" },
+    }
+  })
 
   report = report_for(baseline, tonight)
   for line in report.summary.lines() { expect line.size <= single_spaced(line).size + 200 }
@@ -196,7 +216,8 @@ table Length | bytes: Size {
 
 fn has_long_cell(cells: [Str]) -> Bool { cells[..cells.size - 1].any(entry => entry.size > 60) }
 
-// Lays a list's cells out again by the ticket's rule, and expects the same lines.
+// Lays a list's cells out again, with no padding for or from a long line, and expects the same
+// lines.
 fn expect_lined_up(lines: [Str], number_columns: [Int]) {
   rows =
     lines.map(line => line.split_text("  ").map(part => part.trim()).filter(part => part != ""))
@@ -217,12 +238,13 @@ fn expect_lined_up(lines: [Str], number_columns: [Int]) {
 }
 
 test "every list is lined up as if its long lines weren't there" (elements: [Sized]) {
-  var baseline = "", tonight = ""
-  for index, element in elements {
-    name = "E{index}".pad_end(element.name.bytes, 'x')
-    baseline.add("{name},1,0\n")
-    if not element.is_missing { tonight.add("{name},1e{element.ratio.bytes - 1},90\n") }
-  }
+  (baseline, tonight) = drifted_files(elements.size, index => {
+    element = elements[index]
+    Drifted {
+      name: "E{index}".pad_end(element.name.bytes, 'x'),
+      numbers: if element.is_missing { none } else { "1e{element.ratio.bytes - 1},90" },
+    }
+  })
 
   rows = rows_for(baseline, tonight)
   news = changes.since(PastReports { source: :no_report }, rows, usual_limits())
@@ -367,8 +389,18 @@ data Turned { quarters: i8, halves: SmallPhase, nudge: SmallPhase, is_dead: Bool
 
 const eighth_places = 100_000_000
 
-// The ticket's rule in whole numbers. It tries the two angles on either side of the change.
-fn expected_angle(change: Int, places: PhasePlaces) -> Text {
+// Counts in the eighth decimal place.
+fn Turned.phase(self, places: PhasePlaces) -> Int {
+  90 * eighth_places * Int(@quarters) + @halves * 10.pow(8 - places) / 2 + @nudge
+}
+
+// README.md's rule for --phase-places, in whole numbers. It takes the phase the short way around,
+// and tries the two angles on either side of that.
+fn expected_angle(phase: Int, places: PhasePlaces) -> Text {
+  var change = phase
+  while change > 180 * eighth_places { change -= 360 * eighth_places }
+  while change <= -180 * eighth_places { change += 360 * eighth_places }
+
   step = 10.pow(8 - places)
   below = change.floor_div(step) * step
   (down, up) = (change - below, below + step - change)
@@ -385,21 +417,13 @@ test "--phase-places shows the nearest angles, and changes nothing else" (
   places: PhasePlaces,
   has_changes: Bool,
 ) {
-  var baseline = "", tonight = "B1,1,0\n"
-  var angles = Map<Text, Text>()
-  for index, element in elements {
-    var phase = 90 * eighth_places * Int(element.quarters)
-      + element.halves * 10.pow(8 - places) / 2
-      + element.nudge
+  (baseline, tonight) = drifted_files(elements.size, index => {
+    element = elements[index]
+    amplitude = if element.is_dead { 0 } else { 1 }
+    Drifted { name: "E{index}", numbers: "{amplitude},{element.phase(places)}e-8" }
+  })
 
-    baseline.add("E{index},1,0\n")
-    tonight.add("E{index},{if element.is_dead { 0 } else { 1 }},{phase}e-8\n")
-    while phase > 180 * eighth_places { phase -= 360 * eighth_places }
-    while phase <= -180 * eighth_places { phase += 360 * eighth_places }
-    angles["E{index}"] = expected_angle(phase, places)
-  }
-
-  rows = rows_for(baseline, tonight)
+  rows = rows_for(baseline, "B1,1,0\n{tonight}")
   past = PastReports { source: :readable("then"), earlier: archived_csv.parse(expected_csv) }
 
   news = if has_changes { changes.since(past, rows, usual_limits()) } else { none }
@@ -414,6 +438,8 @@ test "--phase-places shows the nearest angles, and changes nothing else" (
   expect other_parts[0] == other_parts[1]
   flagged = csv_lines(plain).filter(line => line[1] == "flagged")
   listed = section(report.summary, "Flagged:")
-  expect listed.last_items(max(listed.size - 1, 0))
-    == flagged.map(line => "{line[0]} {angles[line[0]]} {line[5]} {line[2]}")
+  expect listed.last_items(max(listed.size - 1, 0)) == flagged.map(line => {
+    angle = expected_angle(elements[index_of(line)].phase(places), places)
+    "{line[0]} {angle} {line[5]} {line[2]}"
+  })
 }
