@@ -14,7 +14,8 @@ pub const listed_changes: List<Change> = [:new, :changed, :moved, :cleared, :gon
 // An element's change, and the reason for its fault. That's the earlier one if it has none tonight.
 pub data Note { change: Change, reason: Text }
 
-// The note on each element that has a change. Those that are gone follow tonight's.
+// The note on each element that has a change, in the order of tonight's rows. Any that are gone
+// come last, in the earlier report's order.
 pub type Notes = Map<Text, Note>
 
 pub data Changes { source: Source, notes: Notes, has_same_readings: Bool }

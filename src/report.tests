@@ -1,3 +1,5 @@
+// Whole reports, mostly for generated files. Each `expected_` function is a plain model of a rule,
+// and is kept apart from the code that it checks.
 import csv
 import time
 import ./archived_csv
@@ -73,7 +75,18 @@ fn file_of(readings: [SmallReading?], unusables: [Unusable?] = []) -> Text {
   text
 }
 
-// The spec's rule in whole numbers, at 5 degrees and a ratio of 5/4.
+fn rows_of(elements: [Element]) -> List<Row> {
+  rows_for(
+    file_of(elements.map(element => element.baseline)),
+    file_of(elements.map(element => element.tonight)),
+  )
+}
+
+fn report_of(elements: [Element]) -> Report { write(rows_of(elements), usual_run()) }
+
+fn csv_lines(report: Report) -> List<List<Text>> { copy csv.rows(report.csv, ',')[1..] }
+
+// SPEC.md's rule in whole numbers, at 5 degrees and a ratio of 5/4.
 fn expected_status(element: Element) -> Str? {
   match (element.baseline, element.tonight) {
     (none, none) => none
@@ -107,8 +120,7 @@ fn expect_lists_agree(report: Report) {
 }
 
 test "the CSV follows the spec, and the subject and summary agree with it" (elements: [Element]) {
-  baseline = file_of(elements.map(element => element.baseline))
-  report = report_for(baseline, file_of(elements.map(element => element.tonight)))
+  report = report_of(elements)
   lines = csv.rows(report.csv, ',')
   for index, element in elements {
     statuses = lines.filter(line => line[0] == "E{index}").map(line => line[1])
@@ -263,16 +275,7 @@ test "every list is lined up as if its long lines weren't there" (elements: [Siz
 // An element in the earlier report, in a later one and tonight. Its baseline may differ too.
 data History { then: Element, latest: Element, now: Element }
 
-fn report_of(elements: [Element]) -> Report {
-  report_for(
-    file_of(elements.map(element => element.baseline)),
-    file_of(elements.map(element => element.tonight)),
-  )
-}
-
-fn csv_lines(report: Report) -> List<List<Text>> { copy csv.rows(report.csv, ',')[1..] }
-
-// The ticket's rule, from the element's reading on two nights and its line in each one's CSV.
+// README.md's table of changes, from an element's readings on two nights and its line in each CSV.
 fn expected_change(since_then: Element, then: List<Text>?, now: List<Text>?) -> Str {
   was_fault = then is some(line) and line[1] != "ok"
   tonight = now else return if was_fault { "gone" } else { "" }
@@ -291,46 +294,47 @@ fn expected_change(since_then: Element, then: List<Text>?, now: List<Text>?) -> 
   }
 }
 
-fn expect_changes_follow_model(histories: [History], has_latest: Bool) {
-  then = report_of(histories.map(history => history.then))
-  latest = report_of(histories.map(history => history.latest))
-  baseline = file_of(histories.map(history => history.now.baseline))
-  tonight = file_of(histories.map(history => history.now.tonight))
-  plain = report_for(baseline, tonight)
-  rows = rows_for(baseline, tonight)
-  past = PastReports {
-    source: :readable("then"),
-    earlier: archived_csv.parse(then.csv),
-    latest: if has_latest { archived_csv.parse(latest.csv) } else { none },
-  }
+// Each night's lines in its CSV without --changes. `latest` is none if there's no later report.
+data NightlyLines { then: List<List<Text>>, latest: List<List<Text>>?, now: List<List<Text>> }
 
-  report = write(rows, usual_run(), changes.since(past, rows, usual_limits()))
+fn line_named(lines: [List<Text>], name: Str) -> List<Text>? {
+  lines.first_where(line => line[0] == name)
+}
 
-  (then_lines, latest_lines, now_lines) = (csv_lines(then), csv_lines(latest), csv_lines(plain))
-  var change_of = Map<Text, Text>()
-  for index, history in histories {
-    name = "E{index}"
-    before = then_lines.first_where(line => line[0] == name)
-    after = now_lines.first_where(line => line[0] == name)
+// Each element's change, by its index. One that would be known is tried against the latest report.
+fn expected_changes(histories: [History], lines: NightlyLines) -> List<Text> {
+  List.filled_by(histories.size, index => {
+    (history, name) = (histories[index], "E{index}")
+    now = line_named(lines.now, name)
     since_then = Element { baseline: history.then.tonight, tonight: history.now.tonight }
-    change_of[name] = expected_change(since_then, before, after)
-    if has_latest and change_of[name] == "known" {
+    change = expected_change(since_then, line_named(lines.then, name), now)
+    if change == "known" and lines.latest is some(latest) {
       since_latest = Element { ..since_then, baseline: history.latest.tonight }
-      between = latest_lines.first_where(line => line[0] == name)
-      change_of[name] = expected_change(since_latest, between, after)
+      return "{expected_change(since_latest, line_named(latest, name), now)}"
     }
-  }
 
-  expect csv_lines(report) == now_lines.map(line => line + [change_of[line[0]]])
+    "{change}"
+  })
+}
 
+fn is_stalled(histories: [History]) -> Bool {
+  histories.all(history => history.then.tonight == history.now.tonight)
+    and histories.any(history => history.now.tonight is not none)
+}
+
+// What --changes adds to a report: the CSV's last column, the subject's counts and the first list.
+data Additions { column: List<Text>, counts: List<Text>, listed: List<Text> }
+
+fn expected_additions(histories: [History], lines: NightlyLines) -> Additions {
+  change_of = expected_changes(histories, lines)
   var counts = List<Text>(), listed = List<Text>()
   for word in ["new", "changed", "moved", "cleared", "gone"] {
-    order = if word == "gone" { then_lines } else { now_lines }
-    group = order.filter(line => change_of[line[0]] == word)
+    order = if word == "gone" { lines.then } else { lines.now }
+    group = order.filter(line => change_of[index_of(line)] == word)
     if not group.is_empty() { counts.push("{group.size} {word}") }
     for line in group {
       if word is "cleared" | "gone" {
-        before = then_lines.first_where(other => other[0] == line[0]) else panic("it was a fault")
+        before = line_named(lines.then, line[0]) else panic("it was a fault")
         listed.push("{line[0]} {word} was: {before[2]}")
       } else {
         listed.push("{line[0]} {word} {line[2]}")
@@ -339,34 +343,64 @@ fn expect_changes_follow_model(histories: [History], has_latest: Bool) {
   }
 
   if listed.is_empty() { listed = ["None."] }
-  if histories.all(history => history.then.tonight == history.now.tonight)
-      and histories.any(history => history.now.tonight is not none) {
+  if is_stalled(histories) {
     listed.push("Tonight's readings are the same as in that report.")
     counts.push("same readings")
   }
 
   if counts.is_empty() { counts = ["no changes"] }
+  Additions { column: lines.now.map(line => change_of[index_of(line)]), counts, listed }
+}
+
+// Returns the report that the real code writes for tonight with --changes.
+fn report_since(then: Report, latest: Report?, elements: [Element]) -> Report {
+  past = PastReports {
+    source: :readable("then"),
+    earlier: archived_csv.parse(then.csv),
+    latest: if latest is some(later) { archived_csv.parse(later.csv) } else { none },
+  }
+
+  rows = rows_of(elements)
+  write(rows, usual_run(), changes.since(past, rows, usual_limits()))
+}
+
+fn expect_changes_follow_model(histories: [History], has_latest: Bool) {
+  then = report_of(histories.map(history => history.then))
+  latest = if has_latest { report_of(histories.map(history => history.latest)) } else { none }
+  plain = report_of(histories.map(history => history.now))
+  report = report_since(then, latest, histories.map(history => history.now))
+  lines = NightlyLines {
+    then: csv_lines(then),
+    latest: latest.map(later => csv_lines(later)),
+    now: csv_lines(plain),
+  }
+
+  added = expected_additions(histories, lines)
+  expect csv_lines(report)
+    == List.filled_by(lines.now.size, at => lines.now[at] + [added.column[at]])
+  expect report.subject == "{plain.subject} ({added.counts.join(", ")})"
+  expect report.summary.starts_with("{report.subject}\n")
+  expect section(report.summary, "Changes since then:") == added.listed
+  for title in ["Flagged:", "Missing:"] {
+    expect section(report.summary, title) == section(plain.summary, title)
+  }
 
   // Someone who reads only the subject isn't told that all is quiet when the list says more.
   expect report.subject.ends_with("(no changes)")
     == (section(report.summary, "Changes since then:") == ["None."])
-
-  expect report.subject == "{plain.subject} ({counts.join(", ")})"
-  expect report.summary.starts_with("{report.subject}\n")
-  expect section(report.summary, "Changes since then:") == listed
-  for title in ["Flagged:", "Missing:"] {
-    expect section(report.summary, title) == section(plain.summary, title)
-  }
 }
 
-test "the changes follow the ticket, and the rest of the report is as it was" (
+test "the changes follow the model, and the rest of the report is as it was" (
   histories: [History],
   has_latest: Bool,
 ) {
   expect_changes_follow_model(histories, has_latest)
 }
 
-test "so they do when the calibration has stalled" (histories: [History], has_latest: Bool) {
+test "the changes follow the model when the calibration has stalled" (
+  histories: [History],
+  has_latest: Bool,
+) {
   stalled = histories.map(history => {
     History { ..history, now: Element { ..history.now, tonight: history.then.tonight } }
   })
@@ -374,7 +408,7 @@ test "so they do when the calibration has stalled" (histories: [History], has_la
   expect_changes_follow_model(stalled, has_latest)
 }
 
-test "so they do when every fault would be known, but for the latest report" (
+test "the changes follow the model when only the latest report can make a fault news" (
   histories: [History],
 ) {
   expect_changes_follow_model(
